@@ -1,0 +1,138 @@
+// The manager's plan: the calls to expect, the shifts that could be worked and the target.
+
+import json { Json }
+import ./clock { ClockTime, Hours, Span }
+
+// A day's callers are held in memory while it's played.
+const max_calls_per_day = 1_000_000
+
+type Name = Text where not it.is_blank(), "can't be blank"
+type Amount = F64 where 0.0 <= it <= F64.max_value(), "must be 0 or more"
+type PositiveAmount = F64 where 0.0 < it <= F64.max_value(), "must be more than 0"
+
+pub type Percent = Decimal(2)
+type TargetPercent = Percent where 0 < it <= 100, "must be more than 0 and at most 100"
+type PromptSeconds = Int where 0 <= it <= 24 * 60 * 60
+
+// The share of all calls that should be answered within so many seconds.
+pub data Target { percent: TargetPercent, within_seconds: PromptSeconds }
+
+// At 100%, a caller with no patience would redial without end.
+type CallBackPercent = Int where 0 <= it < 100
+
+// The share of callers who try again after they hang up, and how long they leave it on average.
+pub data CallBack { percent: CallBackPercent, after_seconds: PositiveAmount }
+
+pub data Topic {
+  name: Name,
+  calls: List<Amount>,  // the expected first calls in each half hour from opening
+  handling_seconds: PositiveAmount,
+  patience_seconds: Amount,
+  call_back: CallBack? = none,
+}
+
+type AgentCount = Int where it >= 0, "must be 0 or more"
+
+data ShiftEntry { name: Name, hours: List<Hours>, topics: List<Text>, available: AgentCount }
+data PlanFile { opens: ClockTime, target: Target, topics: List<Topic>, shifts: List<ShiftEntry> }
+
+PlanFile is Json
+
+pub data Shift {
+  name: Text,
+  hours: List<Hours>,
+  on_duty: List<Span>,  // its hours while the lines are open, earliest first
+  topics: List<Int>,    // positions in the plan's topics, each listed once
+  available: AgentCount,
+}
+
+pub fn Shift.minutes(self) -> Int { @hours.sum(stretch => stretch.minutes()) }
+
+type PeriodCount = Int where 1 <= it <= clock.periods_per_day
+
+pub data Plan {
+  opens: ClockTime,
+  periods: PeriodCount,
+  target: Target,
+  topics: List<Topic>,
+  shifts: List<Shift>,
+}
+
+// Returns the time at which the lines close.
+pub fn Plan.closes(self) -> Int { @periods * clock.ms_per_period }
+
+// Says what's wrong with a plan, for the person who wrote it.
+pub data Mistake { message: Text }
+
+fn mistake(take message: Text) -> Mistake { Mistake { message } }
+
+pub fn parse(source: [u8]) -> Plan fails Mistake {
+  file = json.decode_strict<PlanFile>(source) catch e { fail mistake("{e}") }
+  check_distinct("the list of topics", file.topics.map(topic => topic.name))
+  check_distinct("the list of shifts", file.shifts.map(shift => shift.name))
+  periods = count_periods(file.topics)
+  check_volume(file.topics)
+  shifts = file.shifts.map(entry => resolve_shift(entry, file, periods))
+  Plan { opens: file.opens, periods, target: file.target, topics: file.topics, shifts }
+}
+
+fn check_distinct(owner: Str, names: [Text]) {
+  var seen = Set<Text>()
+  for name in names {
+    if seen.has(name) { fail mistake("{owner} has {json.quote(name)} twice") }
+    seen.add(name)
+  }
+}
+
+// The length of the forecasts is what says how long the lines are open.
+fn count_periods(topics: [Topic]) -> PeriodCount {
+  first = topics.first() else fail mistake("there are no topics")
+  for topic in topics {
+    if topic.calls.size != first.calls.size {
+      fail mistake(
+        "topic {json.quote(topic.name)} has calls for {topic.calls.size} half hours, "
+          + "but {json.quote(first.name)} has them for {first.calls.size}"
+      )
+    }
+  }
+
+  PeriodCount.of(first.calls.size)
+    else fail mistake("a topic needs calls for 1 to {clock.periods_per_day} half hours")
+}
+
+fn check_volume(topics: [Topic]) {
+  var total = 0.0
+  for topic in topics {
+    for calls in topic.calls { total += calls }
+  }
+
+  if total == 0.0 { fail mistake("no calls are expected") }
+  if total > F64(max_calls_per_day) {
+    fail mistake("more than {max_calls_per_day.with_commas()} calls are expected in a day")
+  }
+}
+
+fn resolve_shift(entry: ShiftEntry, file: PlanFile, periods: PeriodCount) -> Shift {
+  shift = "shift {json.quote(entry.name)}"
+  if entry.topics.is_empty() { fail mistake("{shift} has no topics") }
+  check_distinct(shift, entry.topics)
+  topics = entry.topics.map(name => {
+    file.topics.find_where(topic => topic.name == name)
+      else fail mistake("{shift} has the unknown topic {json.quote(name)}")
+  })
+
+  for index, stretch in entry.hours {
+    if entry.hours[..index].first_where(other => other.overlaps(stretch)) is some(earlier) {
+      fail mistake("{shift} has hours that overlap: {earlier} and {stretch}")
+    }
+  }
+
+  open_minutes = periods * clock.minutes_per_period
+  on_duty = clock.spans_while_open(entry.hours, file.opens, open_minutes)
+  if on_duty.is_empty() {
+    open_hours = Hours { start: file.opens, end: file.opens.plus_minutes(open_minutes) }
+    fail mistake("{shift} has no hours while the lines are open ({open_hours})")
+  }
+
+  Shift { name: entry.name, hours: entry.hours, on_duty, topics, available: entry.available }
+}

@@ -1,0 +1,79 @@
+const sample = """
+  \{
+    "opens": "08:00",
+    "target": \{ "percent": 80.5, "within_seconds": 20 },
+    "topics": [
+      \{ "name": "billing", "calls": [10, 2.5], "handling_seconds": 240, "patience_seconds": 90 },
+      \{
+        "name": "repairs", "calls": [0, 4], "handling_seconds": 300, "patience_seconds": 60,
+        "call_back": \{ "percent": 30, "after_seconds": 600 }
+      }
+    ],
+    "shifts": [
+      \{ "name": "early", "hours": ["07:00-08:45"], "topics": ["repairs"], "available": 3 },
+      \{ "name": "late", "hours": ["08:30-09:00"], "topics": ["billing"], "available": 0 }
+    ]
+  }
+  """
+
+// Returns what's said about the sample after one edit.
+fn complaint(before: Str, after: Str) -> Text {
+  _ = parse(sample.replace(before, after)) catch e { return e.message }
+  "accepted"
+}
+
+test "a plan is read" {
+  plan = parse(sample)
+  expect plan.periods == 2 and plan.closes() == 3_600_000
+  expect plan.target == Target { percent: 80.5, within_seconds: 20 }
+  expect plan.topics[0].calls == [10.0, 2.5] and plan.topics[0].call_back is none
+  expect plan.topics[1].call_back == CallBack { percent: 30, after_seconds: 600.0 }
+  expect plan.shifts[0].topics == [1] and plan.shifts[0].minutes() == 105
+  expect plan.shifts[0].on_duty == [Span { start: 0, end: 45 * 60_000 }]
+}
+
+test complaint {
+  `"repairs", "calls"`, `"billing", "calls"`      => `the list of topics has "billing" twice`
+  `"late"`, `"early"`                             => `the list of shifts has "early" twice`
+  `[0, 4]`, `[4]`                                 => `topic "repairs" has calls for 1 half hours, but "billing" has them for 2`
+  `[0, 4]`, `[0, 1e6]`                            => "more than 1,000,000 calls are expected in a day"
+  `["repairs"]`, `[]`                             => `shift "early" has no topics`
+  `["repairs"]`, `["sales"]`                      => `shift "early" has the unknown topic "sales"`
+  `["repairs"]`, `["repairs", "repairs"]`         => `shift "early" has "repairs" twice`
+  "07:00-08:45", "07:00-08:00"                    => `shift "early" has no hours while the lines are open (08:00-09:00)`
+  `"07:00-08:45"`, `"07:00-08:45", "08:30-09:00"` =>
+    `shift "early" has hours that overlap: 07:00-08:45 and 08:30-09:00`
+}
+
+test "a value that's out of range is refused by name" {
+  (before, after, field) = each(
+    ("80.5", "0", "target.percent"),
+    ("80.5", "100.01", "target.percent"),
+    (": 20", ": -1", "target.within_seconds"),
+    ("2.5", "-2.5", "topics[0].calls[1]"),
+    ("2.5", `"NaN"`, "topics[0].calls[1]"),
+    ("240", "0", "topics[0].handling_seconds"),
+    ("240", "1e999", "topics[0].handling_seconds"),
+    (": 90", ": -1", "topics[0].patience_seconds"),
+    (": 30,", ": 100,", "topics[1].call_back.percent"),
+    (": 3 ", ": -3 ", "shifts[0].available"),
+    (`"early"`, `" "`, "shifts[0].name"),
+    ("07:00-08:45", "7-9", "shifts[0].hours[0]"),
+    (`"08:00"`, `"8am"`, "opens"),
+    ("call_back", "callback", "Did you mean call_back?"),
+  )
+
+  expect complaint(before, after).contains(field)
+}
+
+test "a day has 1 to 48 half hours, and some calls" {
+  refusal = Mistake { message: "a topic needs calls for 1 to 48 half hours" }
+  expect parse(with_calls("")) fails refusal
+  expect parse(with_calls("1, ".repeat(48) + "1")) fails refusal
+  expect parse(with_calls("1, ".repeat(47) + "1")).closes() == 86_400_000
+  expect parse(with_calls("0, 0")) fails Mistake { message: "no calls are expected" }
+}
+
+fn with_calls(calls: Str) -> Text {
+  sample.replace("[10, 2.5]", "[{calls}]").replace("[0, 4]", "[{calls}]")
+}
