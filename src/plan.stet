@@ -7,7 +7,7 @@ import ./clock { ClockTime, Hours, Span }
 const max_calls_per_day = 1_000_000
 
 type Name = Text where not it.is_blank(), "can't be blank"
-type Amount = F64 where 0.0 <= it <= F64.max_value(), "must be 0 or more"
+pub type Amount = F64 where 0.0 <= it <= F64.max_value(), "must be 0 or more"
 type PositiveAmount = F64 where 0.0 < it <= F64.max_value(), "must be more than 0"
 
 pub type Percent = Decimal(2)
