@@ -1,0 +1,154 @@
+// The agents on one day, and what becomes of each call that's offered to them.
+//
+// An agent who comes free takes the longest-waiting call on a topic they know. So no call is ever
+// held up by a later one, and there's no need to keep a queue: offered in order of arrival, each
+// call is booked straight away with whoever could pick it up first.
+
+import ./callers { Call }
+import ./clock { Span }
+import ./plan { Plan, Shift }
+
+// The number of agents on each of the plan's shifts.
+pub type Roster = List<Size>
+
+pub data Agent { shift: Int, seat: Int }
+pub data Pickup { agent: Agent, at: Int }
+
+pub type Ending = answered(Pickup) | abandoned(at: Int) | still_waiting
+
+// The agents on one shift.
+type Team {
+  free_at: List<Int>,  // when each seat's last call ends
+  next_seat: Int = 0,  // the one that's free first
+}
+
+// A call that an agent has taken.
+data Booking { agent: Agent, start: Int, end: Int }
+
+pub type Floor {
+  pub readonly shifts: [Shift],
+  pub readonly closes: Int,
+  teams: List<Team>,
+  shifts_by_topic: List<List<Int>>,
+  bookings: ProofOnly<List<Booking>> = proof_only([]),
+}
+  // An agent takes one call at a time.
+  claim every later in 0..@bookings.size {
+    every earlier in 0..later {
+      if @bookings[earlier].agent == @bookings[later].agent {
+        @bookings[earlier].end <= @bookings[later].start
+      }
+    }
+  }
+
+  claim every booking in @bookings {
+    0 <= booking.agent.shift < @teams.size
+      and 0 <= booking.agent.seat < @teams[booking.agent.shift].free_at.size
+      and booking.end <= @teams[booking.agent.shift].free_at[booking.agent.seat]
+  }
+
+  claim every topic, indexes in @shifts_by_topic {
+    every index in indexes {
+      0 <= index < @shifts.size and @shifts[index].topics.has(topic)
+    }
+  }
+
+pub fn Floor.new(plan: Plan, roster: [Size]) -> Floor {
+  require roster.size == plan.shifts.size
+  claim identical(result.shifts, plan.shifts) and result.closes == plan.closes()
+
+  Floor {
+    shifts: plan.shifts,
+    closes: plan.closes(),
+    teams: roster.map(agents => Team { free_at: List.filled(agents, 0) }),
+    shifts_by_topic: List.filled_by(
+      plan.topics.size,
+      topic => shifts_for(topic, plan.shifts, roster),
+    ),
+  }
+}
+
+// Lists the staffed shifts that know a topic. Specialists come first, which keeps agents with more
+// skills free for the calls that only they can take.
+fn shifts_for(topic: Int, shifts: [Shift], roster: [Size]) -> List<Int> {
+  claim every index in result { 0 <= index < shifts.size and shifts[index].topics.has(topic) }
+
+  var indexes = List<Int>()
+  for index, shift in shifts {
+    if roster[index] > 0 and shift.topics.has(topic) { indexes.push(index) }
+  }
+
+  indexes.sort_by(index => shifts[index].topics.size)
+  indexes
+}
+
+spec fn is_on_duty(spans: [Span], time: Int) -> Bool {
+  any span in spans { span.start <= time < span.end }
+}
+
+fn next_on_duty(spans: [Span], from: Int) -> Int? {
+  claim if result is some(time) { time >= from and is_on_duty(spans, time) }
+
+  for span in spans {
+    time = max(from, span.start)
+    if time < span.end { return time }
+  }
+
+  none
+}
+
+// Returns the first chance, before closing, that anyone has to pick up a call.
+fn Floor.first_pickup(self, call: Call) -> Pickup? {
+  var first: Pickup? = none, time_to_beat = @closes
+  for shift in @shifts_by_topic[call.topic] {
+    team = @teams[shift]
+    from = max(call.arrives, team.free_at[team.next_seat])
+    at = next_on_duty(@shifts[shift].on_duty, from) else continue
+    if at >= time_to_beat { continue }
+    first = Pickup { agent: Agent { shift, seat: team.next_seat }, at }
+    time_to_beat = at
+    if at == call.arrives { break }
+  }
+
+  first
+}
+
+// Settles a call. Calls have to be offered in the order in which they join the queue.
+pub fn Floor.offer(edit self, call: Call) -> Ending {
+  claim identical(@shifts, old @shifts) and @closes == old @closes
+
+  // An agent only picks up a call on a topic they know, during their shift, with the caller there.
+  claim if result is :answered(Pickup { agent, at }) {
+    @shifts[agent.shift].topics.has(call.topic)
+      and is_on_duty(@shifts[agent.shift].on_duty, at)
+      and call.arrives <= at <= call.arrives + call.patience
+      and at < @closes
+  }
+
+  // A caller hangs up just when their patience runs out, and otherwise waits until closing.
+  claim if result is :abandoned(at) { at == call.arrives + call.patience and at < @closes }
+  claim if result is :still_waiting { call.arrives + call.patience >= @closes }
+
+  // The claim on Floor covers every answered call, for all of its handling time.
+  claim @bookings
+    == if result is :answered(Pickup { agent, at }) {
+      old @bookings + [Booking { agent, start: at, end: at + call.handling }]
+    } else {
+      old @bookings
+    }
+
+  gives_up = call.arrives + call.patience
+  if @first_pickup(call) is some(pickup) and pickup.at <= gives_up {
+    booking = Booking { agent: pickup.agent, start: pickup.at, end: pickup.at + call.handling }
+    @teams[booking.agent.shift].occupy(booking.agent.seat, booking.end)
+    @bookings = proof_only(@bookings + [booking])
+    return :answered(pickup)
+  }
+
+  if gives_up < @closes { :abandoned(gives_up) } else { :still_waiting }
+}
+
+fn Team.occupy(edit self, seat: Int, until: Int) {
+  @free_at[seat] = until
+  @next_seat = @free_at.find_min_by(time => time) else panic("the team has this seat")
+}
