@@ -1,0 +1,28 @@
+// Plays one day's callers against a roster.
+
+import ./callers { Call }
+import ./floor { Ending, Floor }
+import ./plan { Plan }
+
+// Passes each call to `record` with how it ended, in order of arrival. That includes call-backs.
+pub fn play(plan: Plan, roster: [Size], first_calls: [Call], record: fn(Call, Ending)) {
+  var floor = Floor.new(plan, roster), call_backs = Heap<Call>(), next = 0
+  while take_earliest(first_calls, edit next, edit call_backs) is some(call) {
+    ending = floor.offer(call)
+    record(call, ending)
+    if ending is :abandoned(_)
+        and call.call_back(plan.topics[call.topic], floor.closes) is some(again) {
+      call_backs.push(again, (a, b) => a.comes_before(b))
+    }
+  }
+}
+
+fn take_earliest(first_calls: [Call], edit next: Int, edit call_backs: Heap<Call>) -> Call? {
+  if first_calls.get(next) is some(call)
+      and not (call_backs.peek() is some(again) and again.comes_before(call)) {
+    next += 1
+    return call
+  }
+
+  call_backs.pop((a, b) => a.comes_before(b))
+}
