@@ -1,7 +1,10 @@
-// Small plans for the tests to start from.
+// Small plans and tallies for the tests to start from.
 
+import ./callers { Call }
 import ./clock { ClockTime, Hours }
+import ./floor { Agent, Pickup }
 import ./plan { Amount, Plan, Shift, Target, Topic }
+import ./tally { Tally }
 
 const opens = ClockTime { minute: 8 * 60 }
 
@@ -20,4 +23,15 @@ pub fn shift(hours: Str, topics: [Int], available: Size) -> Shift {
 pub fn plan_of(topics: [Topic], shifts: [Shift]) -> Plan {
   target = Target { percent: 80, within_seconds: 20 }
   Plan { opens, periods: topics[0].calls.size, target, topics, shifts }
+}
+
+// Counts calls that arrive at opening: some answered at once, and some abandoned after a second.
+pub fn tally_of(prompt: Int, abandoned: Int) -> Tally {
+  plan = plan_of([topic("t", [1.0], 1.0, 1.0)], [])
+  call = Call { caller: 0, topic: 0, arrives: 0, handling: 1, patience: 1000, luck: 0 }
+  pickup = Pickup { agent: Agent { shift: 0, seat: 0 }, at: 0 }
+  var tally = Tally.new()
+  for _ in 0..prompt { tally.count(call, :answered(pickup), plan) }
+  for _ in 0..abandoned { tally.count(call, :abandoned(1000), plan) }
+  tally
 }

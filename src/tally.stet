@@ -1,0 +1,78 @@
+// Counts how calls ended, and judges the counts against the target.
+
+import ./callers { Call }
+import ./clock
+import ./floor { Ending }
+import ./plan { Plan, Target }
+
+pub type Tally {
+  pub readonly calls: Int = 0,
+  pub readonly answered: Int = 0,
+  pub readonly abandoned: Int = 0,
+  pub readonly still_waiting: Int = 0,
+  pub readonly prompt: Int = 0,     // answered within the target's time
+  pub readonly waited_ms: Int = 0,  // by all callers, however their calls ended
+}
+  // Every call ends in just one way, and only an answered call can be prompt.
+  claim @calls == @answered + @abandoned + @still_waiting
+  claim 0 <= @prompt <= @answered and @abandoned >= 0 and @still_waiting >= 0
+
+pub fn Tally.new() -> Tally { Tally {} }
+
+pub fn Tally.count(edit self, call: Call, ending: Ending, plan: Plan) {
+  claim @calls == old @calls + 1
+  claim @abandoned == old @abandoned + Int(ending is :abandoned(_))
+  claim @still_waiting == old @still_waiting + Int(ending is :still_waiting)
+  claim @prompt
+    == old @prompt + Int(
+      ending is :answered(pickup) and pickup.at <= call.arrives + plan.target.within_seconds * 1000
+    )
+
+  @calls += 1
+  match ending {
+    :answered(pickup) => {
+      wait = pickup.at - call.arrives
+      @answered += 1
+      @prompt += Int(wait <= plan.target.within_seconds * clock.ms_per_second)
+      @waited_ms += wait
+    }
+    :abandoned(at) => {
+      @abandoned += 1
+      @waited_ms += at - call.arrives
+    }
+    :still_waiting => {
+      @still_waiting += 1
+      @waited_ms += plan.closes() - call.arrives
+    }
+  }
+}
+
+pub fn Tally.add(edit self, other: Tally) {
+  claim @calls == old @calls + other.calls and @prompt == old @prompt + other.prompt
+  claim @abandoned == old @abandoned + other.abandoned
+  claim @still_waiting == old @still_waiting + other.still_waiting
+
+  @calls += other.calls
+  @answered += other.answered
+  @abandoned += other.abandoned
+  @still_waiting += other.still_waiting
+  @prompt += other.prompt
+  @waited_ms += other.waited_ms
+}
+
+// The comparison is exact, so a near miss is never rounded up to a pass.
+pub fn Tally.meets(self, target: Target) -> Bool {
+  claim result == (@calls > 0 and @prompt * 100 * 100 >= target.percent.units * @calls)
+
+  // A pass never hides more unanswered calls than the target leaves room for.
+  claim if result {
+    (@abandoned + @still_waiting) * 10_000 <= (10_000 - target.percent.units) * @calls
+  }
+
+  @calls > 0 and i128(@prompt) * 10_000 >= i128(target.percent.units) * @calls
+}
+
+// Returns the share of calls that were answered promptly, from 0 to 1, or none if nobody called.
+pub fn Tally.prompt_share(self) -> F64? {
+  if @calls == 0 { none } else { F64(@prompt) / F64(@calls) }
+}

@@ -1,0 +1,35 @@
+import ./floor { Agent, Pickup }
+import ./samples { plan_of, tally_of, topic }
+
+const target = Target { percent: 80, within_seconds: 20 }
+
+fn answered_at(at: Int) -> Ending { :answered(Pickup { agent: Agent { shift: 0, seat: 0 }, at }) }
+
+test "each ending is counted, with its wait" {
+  half_hour = plan_of([topic("t", [1.0], 1.0, 1.0)], [])
+  call = Call { caller: 0, topic: 0, arrives: 5000, handling: 1, patience: 1, luck: 0 }
+  var tally = Tally.new()
+  for ending in [answered_at(25_000), answered_at(25_001), :abandoned(5001), :still_waiting] {
+    tally.count(call, ending, half_hour)
+  }
+
+  waited_ms = 20_000 + 20_001 + 1 + 1_795_000
+  expect tally
+    == Tally { calls: 4, answered: 2, abandoned: 1, still_waiting: 1, prompt: 1, waited_ms }
+}
+
+test "tallies add up" {
+  var tally = tally_of(3, 1)
+  tally.add(tally_of(2, 4))
+  expect tally == tally_of(5, 5) and tally.prompt_share() == 0.5
+}
+
+test "callers who hang up within the target's time still count against it" {
+  expect tally_of(80, 20).meets(target)
+  expect not tally_of(80, 21).meets(target)
+}
+
+test "a near miss is a miss, and so is a day without calls" {
+  expect not tally_of(79_999, 20_001).meets(target)
+  expect not Tally.new().meets(target) and Tally.new().prompt_share() is none
+}
