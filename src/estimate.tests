@@ -1,0 +1,65 @@
+import random
+
+fn of_days(days: [(F64, Int)]) -> PerCall {
+  var sums = PerCall.new()
+  for (amount, calls) in days { sums.add_day(amount, calls) }
+  sums
+}
+
+fn shown(range: Range?) -> Text {
+  Range { low, high } = range else return "none"
+  "{low.to_fixed(3)} to {high.to_fixed(3)}"
+}
+
+fn holds(range: Range?, value: F64) -> Bool { range is some(it) and it.low <= value <= it.high }
+
+test "Student's t matches the printed tables" {
+  (degrees, t) = each((1, "12.706"), (9, "2.262"), (10, "2.228"), (30, "2.042"), (120, "1.980"))
+  expect student_t(degrees).to_fixed(3) == t
+}
+
+test "with one call a day, the range is the textbook t interval" {
+  // The mean is 12, and its standard error is 2 / sqrt(3).
+  expect shown(of_days([(10.0, 1), (12.0, 1), (14.0, 1)]).mean_range()) == "7.031 to 16.969"
+}
+
+test "a busy day weighs more than a quiet one" {
+  expect of_days([(90.0, 9), (0.0, 0), (0.0, 1)]).mean() == 9.0
+}
+
+test "there's no range until two days have had calls" {
+  sums = of_days([(1.0, 2), (0.0, 0)])
+  expect sums.mean() == 0.5 and sums.mean_range() is none and sums.share_range() is none
+  expect PerCall.new().mean() is none
+}
+
+// The low end is 10 / (10 + t * t), which is 0.66149 for t = 2.26216.
+test "a perfect score on a few calls still leaves room for doubt" {
+  expect shown(of_days(List.filled(10, (1.0, 1))).share_range()) == "0.661 to 1.000"
+  expect shown(of_days(List.filled(10, (0.0, 1))).share_range()) == "0.000 to 0.339"
+}
+
+test "a share is inside its range" (days: List<(u8, u8)>) {
+  sums = of_days(days.map(((good, bad)) => (F64(good), Int(good) + bad)))
+  if sums.share_range() is some(range) {
+    expect holds(range, sums.mean() else -1.0) and range.low >= 0.0 and range.high <= 1.0
+  }
+}
+
+test "about 95% of ranges hold the true share, even when whole days go badly" {
+  var rng = random.new(1), share_hits = 0, mean_hits = 0
+  for _ in 0..1000 {
+    var sums = PerCall.new()
+    for _ in 0..30 {
+      calls = rng.between(10, 30)
+      chance = 0.4 + 0.6 * rng.float()
+      sums.add_day(F64(List.filled_by(calls, _ => Int(rng.chance(chance))).sum()), calls)
+    }
+
+    share_hits += Int(holds(sums.share_range(), 0.7))
+    mean_hits += Int(holds(sums.mean_range(), 0.7))
+  }
+
+  expect 930 <= share_hits <= 970
+  expect 930 <= mean_hits <= 970
+}
