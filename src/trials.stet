@@ -1,0 +1,107 @@
+// Plays many seeded days, on all cores.
+//
+// There are two sets of days. Shifts are chosen on the trial days, and the roster is judged on the
+// report days, so that a shift which was only lucky in its trial doesn't flatter the report.
+
+import parallel
+import ./callers { Call }
+import ./clock
+import ./day
+import ./estimate { PerCall }
+import ./floor { Roster }
+import ./plan { Plan }
+import ./tally { Tally }
+
+// A confidence range takes two days.
+pub type DayCount = Int where it >= 2, "must be at least 2"
+
+// Each set has this many days.
+pub data Trials { seed: Int, days: DayCount }
+
+// Fixed, so that sums of floats come out the same on any number of cores.
+const parts = 64
+
+fn Trials.trial_day(self, plan: Plan, index: Int) -> List<Call> {
+  callers.draw_day(plan, @seed, 2 * index)
+}
+
+fn Trials.report_day(self, plan: Plan, index: Int) -> List<Call> {
+  callers.draw_day(plan, @seed, 2 * index + 1)
+}
+
+// Returns each roster's total over the trial days. A day is drawn once, for all of them.
+pub fn Trials.compare(self, plan: Plan, rosters: [Roster]) -> List<Tally> {
+  parallel.fold(
+    @days,
+    parts,
+    List.filled(rosters.size, Tally.new()),
+    (edit totals, index) => {
+      first_calls = @trial_day(plan, index)
+      for at, roster in rosters {
+        edit total = totals[at]
+        day.play(plan, roster, first_calls, (call, ending) => total.count(call, ending, plan))
+      }
+    },
+    (edit totals, take later) => for at, total in later { totals[at].add(total) },
+  )
+}
+
+// How some of the calls fared over the report days.
+pub data Service {
+  total: Tally = Tally.new(),
+  prompt: PerCall = PerCall.new(),
+  wait_seconds: PerCall = PerCall.new(),
+}
+
+fn Service.add_day(edit self, today: Tally) {
+  @total.add(today)
+  @prompt.add_day(F64(today.prompt), today.calls)
+  @wait_seconds.add_day(F64(today.waited_ms) / F64(clock.ms_per_second), today.calls)
+}
+
+fn Service.add(edit self, other: Service) {
+  @total.add(other.total)
+  @prompt.add(other.prompt)
+  @wait_seconds.add(other.wait_seconds)
+}
+
+// A call belongs to the period in which it arrived.
+pub data Results { whole_day: Service, by_period: List<Service>, by_topic: List<Service> }
+
+fn Results.add_day(edit self, plan: Plan, roster: [Size], first_calls: [Call]) {
+  var whole_day = Tally.new()
+  var by_period = List.filled(plan.periods, Tally.new())
+  var by_topic = List.filled(plan.topics.size, Tally.new())
+  day.play(plan, roster, first_calls, (call, ending) => {
+    whole_day.count(call, ending, plan)
+    by_period[call.arrives / clock.ms_per_period].count(call, ending, plan)
+    by_topic[call.topic].count(call, ending, plan)
+  })
+
+  @whole_day.add_day(whole_day)
+  for period, today in by_period { @by_period[period].add_day(today) }
+  for topic, today in by_topic { @by_topic[topic].add_day(today) }
+}
+
+fn Results.add(edit self, other: Results) {
+  @whole_day.add(other.whole_day)
+  for period, service in other.by_period { @by_period[period].add(service) }
+  for topic, service in other.by_topic { @by_topic[topic].add(service) }
+}
+
+// Plays a roster on the report days.
+pub fn Trials.measure(self, plan: Plan, roster: [Size]) -> Results {
+  no_days = Results {
+    whole_day: Service {},
+    by_period: List.filled(plan.periods, Service {}),
+    by_topic: List.filled(plan.topics.size, Service {}),
+  }
+
+  parallel.fold(
+    @days,
+    parts,
+    no_days,
+    (edit results, index) => results.add_day(plan, roster, @report_day(plan, index)),
+    (edit results, take later) => results.add(later),
+  )
+}

@@ -1,0 +1,78 @@
+import ./plan { CallBack, Topic }
+import ./samples { plan_of, shift, topic }
+
+fn two_topics() -> Plan {
+  habit = CallBack { percent: 40, after_seconds: 300.0 }
+  billing = Topic { ..topic("billing", [12.0, 20.0, 6.0], 200.0, 90.0), call_back: habit }
+  plan_of(
+    [billing, topic("repairs", [4.0, 0.0, 9.0], 300.0, 400.0)],
+    [shift("08:00-09:00", [0], 5), shift("08:30-09:30", [0, 1], 5)],
+  )
+}
+
+test "a roster's trial doesn't depend on what it's compared with" (seed: Int) {
+  trials = Trials { seed, days: 3 }
+  together = trials.compare(two_topics(), [[1, 0], [2, 3], [1, 0]])
+  expect together[0] == together[2]
+  expect together[1] == trials.compare(two_topics(), [[2, 3]])[0]
+}
+
+test "without call-backs, every roster gets just the same number of calls" (seed: Int) {
+  plan = plan_of([topic("t", [30.0], 200.0, 90.0)], [shift("08:00-08:30", [0], 9)])
+  trials = Trials { seed, days: 3 }
+  drawn = List.filled_by(3, index => trials.trial_day(plan, index).size).sum()
+  expect trials.compare(plan, [[0], [2], [9]]).all(total => total.calls == drawn)
+}
+
+test "no report day is a trial day" {
+  trials = Trials { seed: 1, days: 4 }
+  expect trials.trial_day(two_topics(), each(0..4)) != trials.report_day(two_topics(), each(0..4))
+}
+
+fn sum_of(services: [Service]) -> Tally {
+  var sum = Tally.new()
+  for service in services { sum.add(service.total) }
+  sum
+}
+
+test "the periods add up to the whole day, and so do the topics" (seed: Int) {
+  results = Trials { seed, days: 3 }.measure(two_topics(), [1, 2])
+  expect sum_of(results.by_period) == results.whole_day.total
+  expect sum_of(results.by_topic) == results.whole_day.total
+}
+
+// Queueing theory gives exact answers for a steady day. These tests have 8 agents, and 60 calls of
+// 3 minutes in each half hour, which is 6 erlangs. They skip the first hour, as the queue fills.
+fn steady_service(patience_seconds: F64) -> Service {
+  calls = topic("t", List.filled(48, 60.0), 180.0, patience_seconds)
+  plan = plan_of([calls], [shift("08:00-08:00", [0], 8)])
+  var steady = Service {}
+  for period in Trials { seed: 1, days: 100 }.measure(plan, [8]).by_period[2..47] {
+    steady.add(period)
+  }
+
+  steady
+}
+
+fn is_near(actual: F64?, expected: F64, tolerance: F64) -> Bool {
+  actual is some(value) and (value - expected).abs() <= tolerance
+}
+
+test "with no patience, calls are lost as Erlang B says" {
+  expect is_near(steady_service(0.0).total.prompt_share(), 1.0 - 0.12188, 0.004)
+}
+
+test "with endless patience, callers wait as Erlang C says" {
+  // 35.698% of callers wait, for 90 seconds on average.
+  service = steady_service(1e12)
+  expect service.total.abandoned == 0
+  expect is_near(service.prompt.mean(), 1.0 - 0.35698 * (-20.0 / 90.0).exp(), 0.015)
+  expect is_near(service.wait_seconds.mean(), 0.35698 * 90.0, 3.5)
+}
+
+test "with patience as long as a call, callers hang up as Erlang A says" {
+  // Everyone leaves at one rate, so the number on the lines is Poisson, with 0.31402 in the queue.
+  service = steady_service(180.0)
+  expect is_near(F64(service.total.abandoned) / F64(service.total.calls), 0.31402 / 6.0, 0.003)
+  expect is_near(service.wait_seconds.mean(), 0.31402 * 30.0, 0.5)
+}
