@@ -1,0 +1,99 @@
+// Builds a roster by adding one agent's shift at a time.
+
+import ./floor { Roster }
+import ./plan { Plan, Shift }
+import ./tally { Tally }
+import ./trials { Results, Trials }
+
+// One more agent on a shift, and how the trial days went with them.
+data Candidate { shift: Int, minutes: Int, trial: Tally }
+
+// Shares are compared, and not counts, because hang-ups lead to call-backs and so to more calls.
+// The scale is fine enough for one call to matter.
+fn score(trial: Tally) -> i128 {
+  claim if trial.calls > 0 { result == trial.prompt * 1_000_000_000_000_000 / trial.calls }
+
+  if trial.calls == 0 { 0 } else { i128(trial.prompt) * 1_000_000_000_000_000 / trial.calls }
+}
+
+// In a long queue, it may take several more agents before any call is answered promptly. Shorter
+// waits count as help so that the search carries on through that stretch.
+fn helps(trial: Tally, before: Tally) -> Bool {
+  score(trial) > score(before) or trial.waited_ms < before.waited_ms
+}
+
+// Ties go to less waiting, then to the shorter shift, and then to the one that's listed first.
+fn choose(candidates: [Candidate], before: Tally) -> Candidate? {
+  claim (result is none) == candidates.all(candidate => not helps(candidate.trial, before))
+  claim if result is some(chosen) { candidates.has(chosen) and helps(chosen.trial, before) }
+  claim if result is some(chosen) {
+    every other in candidates {
+      if helps(other.trial, before) { score(other.trial) <= score(chosen.trial) }
+    }
+  }
+
+  // A shift that raises the share is never passed over for one that doesn't.
+  claim if candidates.any(candidate => score(candidate.trial) > score(before)) {
+    result is some(chosen) and score(chosen.trial) > score(before)
+  }
+
+  candidates
+    .filter(candidate => helps(candidate.trial, before))
+    .min_by(candidate => (-score(candidate.trial), candidate.trial.waited_ms, candidate.minutes))
+}
+
+// Tries one more agent on each shift that has any left.
+fn try_shifts(plan: Plan, trials: Trials, roster: Roster) -> List<Candidate> {
+  claim every candidate in result {
+    0 <= candidate.shift < plan.shifts.size
+      and roster[candidate.shift] < plan.shifts[candidate.shift].available
+  }
+
+  var open = List<Int>(), rosters = List<Roster>()
+  for index, shift in plan.shifts {
+    if roster[index] >= shift.available { continue }
+    var larger = copy roster
+    larger[index] += 1
+    open.push(index)
+    rosters.push(larger)
+  }
+
+  totals = trials.compare(plan, rosters)
+  List.filled_by(open.size, at => {
+    Candidate { shift: open[at], minutes: plan.shifts[open[at]].minutes(), trial: totals[at] }
+  })
+}
+
+// A shift that was added, and the report days' total with it.
+pub data Step { shift: Int, total: Tally }
+
+pub data Staffing { roster: Roster, steps: List<Step>, results: Results }
+
+spec fn is_available(roster: [Size], shifts: [Shift]) -> Bool {
+  roster.size == shifts.size
+    and every index in 0..shifts.size { roster[index] <= shifts[index].available }
+}
+
+// Adds shifts until the target is met. If it can't be, returns the first roster that reached the
+// best share in its trial. `on_step` is given the steps so far after each one.
+pub fn staff(plan: Plan, trials: Trials, on_step: fn([Step])) -> Staffing {
+  claim is_available(result.roster, plan.shifts)
+
+  nobody: Roster = List.filled(plan.shifts.size, 0)
+  var current = Staffing { roster: nobody, steps: [], results: trials.measure(plan, nobody) }
+  var trial = trials.compare(plan, [nobody])[0]
+  var best = copy current, best_score = score(trial)
+  while not current.results.whole_day.total.meets(plan.target) {
+    invariant is_available(current.roster, plan.shifts) and is_available(best.roster, plan.shifts)
+
+    chosen = choose(try_shifts(plan, trials, current.roster), trial) else return best
+    trial = chosen.trial
+    current.roster[chosen.shift] += 1
+    current.results = trials.measure(plan, current.roster)
+    current.steps.push(Step { shift: chosen.shift, total: current.results.whole_day.total })
+    on_step(current.steps)
+    if score(trial) > best_score { (best, best_score) = (current, score(trial)) }
+  }
+
+  current
+}

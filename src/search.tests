@@ -1,0 +1,93 @@
+import ./plan { CallBack, Topic }
+import ./samples { plan_of, shift, tally_of, topic }
+
+fn staffed(plan: Plan, seed: Int = 1) -> Staffing {
+  staff(plan, Trials { seed, days: 10 }, _ => {})
+}
+
+fn Staffing.meets(self, plan: Plan) -> Bool { @results.whole_day.total.meets(plan.target) }
+
+fn candidate(index: Int, minutes: Int, prompt: Int, abandoned: Int) -> Candidate {
+  Candidate { shift: index, minutes, trial: tally_of(prompt, abandoned) }
+}
+
+test "the best share wins, and not the most calls" {
+  expect choose([candidate(0, 60, 7, 7), candidate(1, 480, 6, 4)], tally_of(1, 9))?.shift == 1
+}
+
+test "ties go to less waiting, a shorter shift and then the first" {
+  before = tally_of(1, 9)
+  expect choose([candidate(0, 60, 4, 4), candidate(1, 480, 2, 2)], before)?.shift == 1
+  expect choose([candidate(0, 480, 2, 2), candidate(1, 60, 2, 2)], before)?.shift == 1
+  expect choose([candidate(0, 60, 2, 2), candidate(1, 60, 2, 2)], before)?.shift == 0
+}
+
+test "shifts go where the calls are" {
+  plan = plan_of(
+    [topic("a", [0.0, 30.0], 180.0, 60.0), topic("b", [0.0, 0.0], 180.0, 60.0)],
+    [shift("08:00-08:30", [0], 9), shift("08:00-09:00", [1], 9), shift("08:30-09:00", [0], 9)],
+  )
+
+  staffing = staffed(plan)
+  expect staffing.roster[..2] == [0, 0] and staffing.meets(plan)
+}
+
+test "each step is the best in its trial, and the search stops once the target is met" (seed: Int) {
+  habit = CallBack { percent: 30, after_seconds: 200.0 }
+  billing = Topic { ..topic("a", [20.0, 8.0], 180.0, 60.0), call_back: habit }
+  plan = plan_of(
+    [billing, topic("b", [3.0, 12.0], 240.0, 90.0)],
+    [shift("08:00-08:40", [0], 9), shift("08:20-09:00", [1], 9), shift("08:00-09:00", [0, 1], 2)],
+  )
+
+  trials = Trials { seed, days: 10 }
+  staffing = staffed(plan, seed)
+  var roster: Roster = [0, 0, 0]
+  for step in staffing.steps {
+    expect not trials.measure(plan, roster).whole_day.total.meets(plan.target)
+    shares = List.filled_by(3, index => {
+      var larger = copy roster
+      larger[index] += 1
+      if larger[index] > plan.shifts[index].available { return -1.0 }
+      trials.compare(plan, [larger])[0].prompt_share() else panic("there are calls")
+    })
+
+    expect shares.all(share => share <= shares[step.shift])
+    roster[step.shift] += 1
+    expect step.total == trials.measure(plan, roster).whole_day.total
+  }
+
+  expect staffing.roster == roster and staffing.meets(plan)
+  expect staffing.results == trials.measure(plan, roster)
+}
+
+test "with too few agents, it uses them all and misses" {
+  plan = plan_of([topic("a", [60.0], 180.0, 60.0)], [shift("08:00-08:30", [0], 2)])
+  expect staffed(plan).roster == [2] and not staffed(plan).meets(plan)
+}
+
+test "it works through a backlog that one agent can't dent" {
+  // The first half hour has no agents, and its callers never give up.
+  backlog = topic("a", [40.0, 100.0, 100.0, 100.0, 100.0], 3000.0, 1e9)
+  plan = plan_of([backlog], [shift("08:30-10:30", [0], 999)])
+  staffing = staff(plan, Trials { seed: 1, days: 2 }, _ => {})
+  expect staffing.steps[5].total.prompt == 0 and staffing.meets(plan)
+}
+
+test "when nobody knows a topic, it gives up without padding the roster" {
+  plan = plan_of(
+    [topic("a", [10.0], 180.0, 600.0), topic("b", [10.0], 180.0, 600.0)],
+    [shift("08:00-08:30", [0], 1_000_000)],
+  )
+
+  staffing = staffed(plan)
+  agents = staffing.roster[0]
+  totals = Trials { seed: 1, days: 10 }.compare(plan, [[Size(agents - 1)], [agents], [100]])
+  expect totals[0].prompt < totals[1].prompt and totals[1].prompt == totals[2].prompt
+  expect not staffing.meets(plan) and staffing.steps.size == agents
+}
+
+test "with no shifts, the roster is empty" {
+  plan = plan_of([topic("a", [10.0], 180.0, 60.0)], [])
+  expect staffed(plan).steps.is_empty() and not staffed(plan).meets(plan)
+}
