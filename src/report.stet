@@ -1,0 +1,190 @@
+// Writes the verdict, the roster and the tables that a manager reads.
+
+import unicode { Align }
+import ./clock
+import ./estimate { Range }
+import ./plan { Plan, Target }
+import ./search { Staffing, Step }
+import ./tally { Tally }
+import ./trials { Service, Trials }
+
+type Row = List<Text>
+
+// Stands in for a figure that there were too few calls to work out.
+const no_figure = "-"
+
+pub fn render(plan: Plan, trials: Trials, staffing: Staffing) -> Text {
+  // The report opens with FAILING just when the roster misses the target.
+  claim result.starts_with("FAILING") == not staffing.results.whole_day.total.meets(plan.target)
+
+  label = if staffing.results.whole_day.total.meets(plan.target) { "PASSING" } else { "FAILING" }
+  sections = [
+    summary(plan, trials, staffing),
+    roster_table(plan, staffing.roster),
+    step_table(plan, staffing.steps),
+    period_table(plan, trials, staffing),
+    topic_table(plan, trials, staffing),
+    legend(plan.target),
+  ]
+
+  label + ": " + sections.filter(section => not section.is_empty()).join("\n")
+}
+
+fn summary(plan: Plan, trials: Trials, staffing: Staffing) -> Text {
+  Service { total, prompt, .. } = staffing.results.whole_day
+  var text = "{share(total, 2)} of calls were answered within {plan.target.within_seconds} s. "
+    + "The target is {plan.target.percent.text().without_trailing_zeros()}%.\n"
+  if prompt.share_range() is some(range) {
+    text.add("The 95% confidence range is {share_range(range)}.")
+    if range.low < F64(plan.target.percent.units) / 10_000.0 < range.high {
+      text.add(" It includes the target, so other days could go either way.")
+    }
+
+    text.add("\n")
+  }
+
+  if not total.meets(plan.target) { text.add(obstacles(plan, staffing.roster)) }
+  text
+    + "In {trials.days.with_commas()} days (seed {trials.seed}) there were "
+    + "{total.calls.with_commas()} calls: {total.answered.with_commas()} answered, "
+    + "{total.abandoned.with_commas()} abandoned and "
+    + "{total.still_waiting.with_commas()} still waiting.\n"
+}
+
+// Says why a failing roster wasn't taken any further.
+fn obstacles(plan: Plan, roster: [Size]) -> Text {
+  if roster.sum() == plan.shifts.sum(shift => shift.available) {
+    "There are no more agents to add.\n"
+  } else {
+    "Adding more of the available shifts didn't raise the share.\n"
+  }
+}
+
+fn roster_table(plan: Plan, roster: [Size]) -> Text {
+  var rows: List<Row> = [["Shift", "Hours", "Topics", "Agents", "Available"]]
+  var minutes = 0
+  for index, shift in plan.shifts {
+    if roster[index] == 0 { continue }
+    minutes += roster[index] * shift.minutes()
+    rows.push([
+      shift.name,
+      shift.hours.map(stretch => "{stretch}").join(", "),
+      shift.topics.map(topic => plan.topics[topic].name).join(", "),
+      "{roster[index]}",
+      "{shift.available}",
+    ])
+  }
+
+  agents: Int = roster.sum()
+  if agents == 0 { return "Roster: nobody\n" }
+  hours = (F64(minutes) / 60.0).to_fixed(1)
+  format_table("Roster: {agents.with_noun("agent", "agents")}, {hours} hours a day", rows, 3)
+}
+
+fn step_table(plan: Plan, steps: [Step]) -> Text {
+  if steps.is_empty() { return "" }
+  var rows: List<Row> = [["Step", "Shift", "Prompt", "Abandoned"]]
+  for index, Step { shift, total } in steps {
+    abandoned = percent_of(total.abandoned, total.calls, 1, :half_up)
+    rows.push(["{index + 1}", plan.shifts[shift].name, share(total, 1), abandoned])
+  }
+
+  format_table("Shifts in the order they were added", rows, 2)
+}
+
+const service_headings: Row = [
+  "Calls", "Answered", "Abandoned", "Waiting", "Prompt", "95% range", "Wait", "95% range",
+]
+
+fn period_table(plan: Plan, trials: Trials, staffing: Staffing) -> Text {
+  var rows: List<Row> = [["Period", "Agents"] + service_headings]
+  for period, service in staffing.results.by_period {
+    start = plan.opens.plus_minutes(period * clock.minutes_per_period)
+    agents = agents_on_duty(plan, staffing.roster, period).to_fixed(1)
+    rows.push(["{start}", agents] + service_cells(service, plan.target, trials.days))
+  }
+
+  rows.push(["All day", ""] + service_cells(staffing.results.whole_day, plan.target, trials.days))
+  format_table("By half hour, on an average day", rows, 1)
+}
+
+fn topic_table(plan: Plan, trials: Trials, staffing: Staffing) -> Text {
+  var rows: List<Row> = [["Topic", "Agents"] + service_headings]
+  for topic, service in staffing.results.by_topic {
+    var agents = 0
+    for index, shift in plan.shifts {
+      if shift.topics.has(topic) { agents += staffing.roster[index] }
+    }
+
+    rows.push(
+      [plan.topics[topic].name, "{agents}"] + service_cells(service, plan.target, trials.days)
+    )
+  }
+
+  format_table("By topic, on an average day", rows, 1)
+}
+
+// An agent who is on duty for part of the period counts for that part.
+fn agents_on_duty(plan: Plan, roster: [Size], period: Int) -> F64 {
+  (start, end) = (period * clock.ms_per_period, (period + 1) * clock.ms_per_period)
+  var agent_ms = 0
+  for index, shift in plan.shifts {
+    overlap = shift.on_duty.sum(span => max(min(span.end, end) - max(span.start, start), 0))
+    agent_ms += roster[index] * overlap
+  }
+
+  F64(agent_ms) / F64(clock.ms_per_period)
+}
+
+fn service_cells(service: Service, target: Target, days: Int) -> Row {
+  total = service.total
+  counts = [total.calls, total.answered, total.abandoned, total.still_waiting]
+  var cells = counts.map(count => (F64(count) / F64(days)).to_fixed(1)) + [
+    share(total, 1),
+    service.prompt.share_range().map(range => share_range(range)) else no_figure,
+    service.wait_seconds.mean().map(mean => "{mean.to_fixed(1)} s") else no_figure,
+    service.wait_seconds.mean_range().map(range => "{outward(range, 1.0)} s") else no_figure,
+  ]
+
+  if total.calls > 0 and not total.meets(target) { cells.push("low") }
+  cells
+}
+
+fn legend(target: Target) -> Text {
+  """
+    Prompt   the share of all calls answered within {target.within_seconds} s, marked "low" if it's under the target
+    Wait     the mean time in the queue, including calls that were never answered
+    Waiting  calls that were still in the queue when the lines closed
+    Ranges are for the long-run average. Single days vary more.\n
+    """
+}
+
+// Rounds down, so that a share that misses the target never reads as if it met it.
+pub fn share(total: Tally, places: Places) -> Text {
+  percent_of(total.prompt, total.calls, places, :down)
+}
+
+type Places = Int where 1 <= it <= 2
+
+fn percent_of(part: Int, whole: Int, places: Places, rounding: Round) -> Text {
+  if whole == 0 { return no_figure }
+  scale = 10.pow(places)
+  scaled = part.mul_div(100 * scale, whole, rounding) else panic("a part is at most the whole")
+  "{scaled / scale}.{(scaled % scale).zero_pad(places)}%"
+}
+
+fn share_range(range: Range) -> Text { "{outward(range, 100.0)}%" }
+
+// Rounds each end outward, so that the printed range holds the whole of the real one.
+fn outward(range: Range, scale: F64) -> Text {
+  low = (range.low * scale * 10.0).floor() / 10.0
+  high = (range.high * scale * 10.0).ceil() / 10.0
+  "{low.to_fixed(1)}-{high.to_fixed(1)}"
+}
+
+// The first `text_columns` columns are aligned left, and the numbers after them right.
+fn format_table(title: Str, rows: [Row], text_columns: Int) -> Text {
+  alignments =
+    List.filled_by(rows[0].size, at => if at < text_columns { Align.left } else { :right })
+  "{title}\n{unicode.format_table(rows, alignments)}"
+}
