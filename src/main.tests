@@ -1,0 +1,65 @@
+// These tests run the real main on a simulated machine.
+import server/scenarios { CommandResult, run_command }
+
+const weekday: [u8] = embed "../examples/weekday.json"
+
+const small = """
+  \{
+    "opens": "23:30",
+    "target": \{ "percent": 80, "within_seconds": 20 },
+    "topics": [
+      \{
+        "name": "billing", "calls": [12, 6], "handling_seconds": 180, "patience_seconds": 60,
+        "call_back": \{ "percent": 30, "after_seconds": 300 }
+      }
+    ],
+    "shifts": [\{ "name": "night", "hours": ["22:00-06:00"], "topics": ["billing"], "available": 9 }]
+  }
+  """
+
+fn with_tool(scene: fn()) {
+  files: [(Str, [u8])] = [("weekday.json", weekday), ("small.json", small)]
+  scenarios.run(main, autostart: false, files: files, scene)
+}
+
+fn refusal(message: Str) -> CommandResult {
+  CommandResult { exit_code: 2, stderr: "staffing: {message}\n" }
+}
+
+test "a roster that meets the target exits with 0" with scenarios {
+  with_tool(() => {
+    run = run_command("small.json --days 5")
+    expect run.exit_code == 0 and run.stderr == "" and run.stdout.starts_with("PASSING")
+    expect run.stdout.contains("\n23:30 ") and run.stdout.contains("\n00:00 ")
+  })
+}
+
+test "a roster that misses it is labeled, and exits with 1" with scenarios {
+  with_tool(() => {
+    run = run_command("- --days 5", input: small.replace(`"available": 9`, `"available": 1`))
+    expect run.exit_code == 1 and run.stderr == "" and run.stdout.starts_with("FAILING")
+  })
+}
+
+test "the seed decides the callers" with scenarios {
+  with_tool(() => {
+    first = run_command("small.json --days 5 --seed 7")
+    expect run_command("small.json --days 5 --seed 7") == first
+    expect run_command("small.json --days 5 --seed 8").stdout.lines()[0] != first.stdout.lines()[0]
+  })
+}
+
+test "the example plan is valid" { expect plan.parse(weekday).periods == 20 }
+
+test "bad input exits with 2, and prints no report" with scenarios {
+  with_tool(() => {
+    expect run_command("none.json") == refusal("none.json: no such file or folder")
+    expect run_command("-", input: small.replace(`["billing"]`, `["sales"]`))
+      == refusal(`-: shift "night" has the unknown topic "sales"`)
+    expect run_command("- --days 5", input: small.replace("[12, 6]", "[1e-30]"))
+      == refusal("nobody called in 5 days, so try a larger --days")
+
+    run = run_command(each("", "-", "small.json --days 1", "small.json --seed x", "--nope"))
+    expect run.exit_code == 2 and run.stdout == ""
+  })
+}
