@@ -4,10 +4,20 @@ import ./callers { Call }
 import ./floor { Ending, Floor }
 import ./plan { Plan }
 
+spec fn call_backs_made() -> Int {
+  Call.call_back.calls.count(made => made.result is some(some(_)))
+}
+
 // Passes each call to `record` with how it ended, in order of arrival. That includes call-backs.
 pub fn play(plan: Plan, roster: [Size], first_calls: [Call], record: fn(Call, Ending)) {
+  // No call is lost or made up: there's one ending for each first call and each call-back.
+  claim Floor.offer.calls.size == first_calls.size + call_backs_made() except [record]
+
   var floor = Floor.new(plan, roster), call_backs = Heap<Call>(), next = 0
   while take_earliest(first_calls, edit next, edit call_backs) is some(call) {
+    invariant 0 <= next <= first_calls.size
+    invariant Floor.offer.calls.size + call_backs.size == next + call_backs_made()
+
     ending = floor.offer(call)
     record(call, ending)
     if ending is :abandoned(_)
