@@ -17,7 +17,11 @@ pub fn render(plan: Plan, trials: Trials, staffing: Staffing) -> Text {
   // The report opens with FAILING just when the roster misses the target.
   claim result.starts_with("FAILING") == not staffing.results.whole_day.total.meets(plan.target)
 
-  label = if staffing.results.whole_day.total.meets(plan.target) { "PASSING" } else { "FAILING" }
+  total = staffing.results.whole_day.total
+  label = if total.meets(plan.target) { "PASSING" } else { "FAILING" }
+  verdict = "{label}: {share(total, 2)} of calls were answered within "
+    + "{plan.target.within_seconds} s. "
+    + "The target is {plan.target.percent.text().without_trailing_zeros()}%.\n"
   sections = [
     summary(plan, trials, staffing),
     roster_table(plan, staffing.roster),
@@ -25,15 +29,15 @@ pub fn render(plan: Plan, trials: Trials, staffing: Staffing) -> Text {
     period_table(plan, trials, staffing),
     topic_table(plan, trials, staffing),
     legend(plan.target),
+    verdict,  // again, since the top of a long report scrolls away
   ]
 
-  label + ": " + sections.filter(section => not section.is_empty()).join("\n")
+  verdict + sections.filter(section => not section.is_empty()).join("\n")
 }
 
 fn summary(plan: Plan, trials: Trials, staffing: Staffing) -> Text {
   Service { total, prompt, .. } = staffing.results.whole_day
-  var text = "{share(total, 2)} of calls were answered within {plan.target.within_seconds} s. "
-    + "The target is {plan.target.percent.text().without_trailing_zeros()}%.\n"
+  var text = ""
   if prompt.share_range() is some(range) {
     text.add("The 95% confidence range is {share_range(range)}.")
     if range.low < F64(plan.target.percent.units) / 10_000.0 < range.high {

@@ -1,4 +1,4 @@
-import ./plan { Shift }
+import ./plan { Percent, Shift }
 import ./samples { plan_of, shift, tally_of, topic }
 
 fn morning(shifts: [Shift]) -> Plan {
@@ -51,6 +51,7 @@ test "a roster that meets the target passes, and every period has a row" {
 test "a failing roster says why it went no further" {
   short = report_on(morning([shift("08:00-09:30", [0], 1)]))
   expect short.starts_with("FAILING") and short.contains("There are no more agents to add.")
+  expect short.lines().last() == short.lines().first()
   expect short.contains("Roster: 1 agent, 1.5 hours a day")
 
   uncovered = report_on(morning([shift("09:00-09:30", [0], 99)]))
@@ -58,6 +59,17 @@ test "a failing roster says why it went no further" {
   expect row(uncovered, "08:00").last() == "low"
 
   expect report_on(morning([])).contains("Roster: nobody")
+}
+
+test "a result that could go either way says so" {
+  plan = morning([shift("08:00-09:30", [0], 9)])
+  trials = Trials { seed: 1, days: 20 }
+  staffing = search.staff(plan, trials, _ => {})
+  total = staffing.results.whole_day.total
+  near = Target { ..plan.target, percent: Percent.units(total.prompt * 10_000 / total.calls) }
+  expect render(Plan { ..plan, target: near }, trials, staffing).contains("either way")
+  far = Target { ..plan.target, percent: 50 }
+  expect not render(Plan { ..plan, target: far }, trials, staffing).contains("either way")
 }
 
 test "a name can't forge a line of the report" {
