@@ -13,7 +13,7 @@ import ./trials { DayCount, Trials }
 // Exits with 0 if the roster meets the target, and with 1 if it's failing.
 data Options {
   plan: cli.FileOrDash,  // a JSON file of topics, shifts and the target, or - for standard input
-  days: DayCount = 200,  // how many days each roster is tested on
+  days: DayCount = 100,  // how many days each roster is tested on
   seed: Int = 1,         // another seed gives other callers
 }
 

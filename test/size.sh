@@ -1,0 +1,41 @@
+#!/bin/sh
+# Times the built program on a large center, and on the most calls that a plan may have.
+set -eu
+
+# Prints a 24-hour plan with this many calls a day, topics, shifts and agents for each shift.
+plan() {
+  awk -v calls="$1" -v topics="$2" -v shifts="$3" -v available="$4" 'BEGIN {
+    printf "{\"opens\": \"00:00\", \"target\": {\"percent\": 80, \"within_seconds\": 20},"
+    printf "\"topics\": ["
+    for (t = 0; t < topics; t++) {
+      printf "%s{\"name\": \"t%d\", \"calls\": [", (t ? "," : ""), t
+      for (p = 0; p < 48; p++) printf "%s%d", (p ? "," : ""), calls / topics / 48
+      printf "], \"handling_seconds\": 240, \"patience_seconds\": 90,"
+      printf "\"call_back\": {\"percent\": 40, \"after_seconds\": 600}}"
+    }
+    printf "], \"shifts\": ["
+    for (s = 0; s < shifts; s++) {
+      start = int(s * 24 / shifts)
+      printf "%s{\"name\": \"s%d\", \"available\": %d,", (s ? "," : ""), s, available
+      printf "\"hours\": [\"%02d:00-%02d:00\"],", start, (start + 8) % 24
+      printf "\"topics\": [\"t%d\", \"t%d\"]}", s % topics, (s + 1) % topics
+    }
+    print "]}"
+  }'
+}
+
+# Runs plan.json for this many days, and checks the exit code and that the calls add up.
+run() {
+  started=$(date +%s)
+  code=0
+  "$PROGRAM" plan.json --days "$2" > report || code=$?
+  [ "$code" = "$3" ]
+  grep '^In ' report | tr -d , | awk '{ adds_up = $8 > 0 && $8 == $10 + $12 + $15 } END { exit !adds_up }'
+  echo "$1 took $(( $(date +%s) - started )) s"
+}
+
+plan 8000 4 24 20 > plan.json
+run "8,000 calls a day and 24 shifts" 4 0
+
+plan 1000000 2 2 1 > plan.json
+run "a million calls a day" 2 1
