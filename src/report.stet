@@ -47,7 +47,7 @@ fn summary(plan: Plan, trials: Trials, staffing: Staffing) -> Text {
     text.add("\n")
   }
 
-  if not total.meets(plan.target) { text.add(obstacles(plan, staffing.roster)) }
+  if not total.meets(plan.target) { text.add(obstacle(plan, staffing.roster)) }
   text
     + "In {trials.days.with_commas()} days (seed {trials.seed}) there were "
     + "{total.calls.with_commas()} calls: {total.answered.with_commas()} answered, "
@@ -56,12 +56,14 @@ fn summary(plan: Plan, trials: Trials, staffing: Staffing) -> Text {
 }
 
 // Says why a failing roster wasn't taken any further.
-fn obstacles(plan: Plan, roster: [Size]) -> Text {
-  if roster.sum() == plan.shifts.sum(shift => shift.available) {
-    "There are no more agents to add.\n"
-  } else {
-    "Adding more of the available shifts didn't raise the share.\n"
+fn obstacle(plan: Plan, roster: [Size]) -> Text {
+  for index, shift in plan.shifts {
+    if roster[index] < shift.available {
+      return "Adding more of the available shifts didn't raise the share.\n"
+    }
   }
+
+  "There are no more agents to add.\n"
 }
 
 fn roster_table(plan: Plan, roster: [Size]) -> Text {

@@ -61,6 +61,12 @@ test "a failing roster says why it went no further" {
   expect report_on(morning([])).contains("Roster: nobody")
 }
 
+test "shifts may have any number of agents available, and unused ones aren't listed" {
+  endless = Shift { ..shift("09:00-09:30", [0], 0), available: Int.max_value() }
+  report = report_on(morning([endless, Shift { ..endless, name: "spare" }]))
+  expect report.contains("didn't raise the share") and not report.contains("spare")
+}
+
 test "a result that could go either way says so" {
   plan = morning([shift("08:00-09:30", [0], 9)])
   trials = Trials { seed: 1, days: 20 }
