@@ -77,3 +77,10 @@ test "a day has 1 to 48 half hours, and some calls" {
 fn with_calls(calls: Str) -> Text {
   sample.replace("[10, 2.5]", "[{calls}]").replace("[0, 4]", "[{calls}]")
 }
+
+test "a plan needs a topic" {
+  target = `"target": {"percent": 80, "within_seconds": 20}`
+  expect parse(`{"opens": "08:00", "topics": [], "shifts": [], ` + target + "}") fails Mistake {
+    message: "there are no topics",
+  }
+}
