@@ -15,3 +15,24 @@
 5. A roster that misses the target is labeled as failing.
 6. Every choice is tested on the same callers, and the same plan and seed give the same report.
 7. The shift that's added is the one that helps most, and no shift gets more agents than it has.
+
+## Other rules
+- A call that's still waiting at closing counts against the target, and its wait ends there.
+- A call-back is a new call, counted in the half hour that it arrives. The first call stays abandoned.
+- A call-back takes the same handling time, with fresh patience. One due after closing isn't made.
+- A wait of exactly the target's time is prompt, and a caller whose patience ends just as an agent
+  comes free is answered.
+- When several agents are free, the one with the fewest topics takes the call, and then the one
+  whose shift is listed first.
+- Agents finish a call that runs into a break or past their shift. The break isn't made up.
+- Each day starts with an empty queue, even if the lines are open around the clock.
+- Hours may run past midnight, and `08:00-08:00` is 24 hours. Hours while the lines are closed count
+  toward the roster's total, but a shift with no open hours is refused.
+- The verdict goes by the measured share. If its range includes the target, the report says so.
+- Shifts with equal shares are ranked by less waiting, then shorter hours, then the plan's order.
+- A shift that only shortens waits may be added on the way to the target. If the target isn't
+  reached, the roster is cut back to the last step that set a new best share in its trial.
+- A share of prompt calls is rounded down, and a range outward. A range needs calls on two days.
+- In the table of topics, Agents counts everyone on the roster who knows the topic.
+- If nobody calls on any of the report's days, there's no verdict, and the exit code is 2.
+- A run that takes over two seconds shows its steps on standard error, if that's a terminal.
