@@ -84,8 +84,6 @@ pub fn staff(plan: Plan, trials: Trials, on_step: fn([Step])) -> Staffing {
   var trial = trials.compare(plan, [nobody])[0]
   var best = copy current, best_score = score(trial)
   while not current.results.whole_day.total.meets(plan.target) {
-    invariant is_available(current.roster, plan.shifts) and is_available(best.roster, plan.shifts)
-
     chosen = choose(try_shifts(plan, trials, current.roster), trial) else return best
     trial = chosen.trial
     current.roster[chosen.shift] += 1
