@@ -1,3 +1,5 @@
+import ./estimate { Range }
+import ./floor { Ending }
 import ./plan { CallBack, Topic }
 import ./samples { plan_of, shift, topic }
 
@@ -27,6 +29,101 @@ test "without call-backs, every roster gets just the same number of calls" (seed
 test "no report day is a trial day" {
   trials = Trials { seed: 1, days: 4 }
   expect trials.trial_day(two_topics(), each(0..4)) != trials.report_day(two_topics(), each(0..4))
+}
+
+test "every day has callers of its own, and so does every seed" {
+  var days = List<List<Call>>()
+  for seed in 0..3 {
+    trials = Trials { seed, days: 6 }
+    for index in 0..6 {
+      days.push(trials.trial_day(two_topics(), index))
+      days.push(trials.report_day(two_topics(), index))
+    }
+  }
+
+  for index, calls in days { expect not days[..index].has(calls) }
+}
+
+// A plain model of the counting: it keeps every call, and picks out those that a figure is about.
+type Log = List<(Call, Ending)>
+
+fn played(plan: Plan, roster: [Size], first_calls: [Call]) -> Log {
+  var log = Log()
+  day.play(plan, roster, first_calls, (call, ending) => log.push((call, ending)))
+  log
+}
+
+fn prompt_calls(log: Log) -> Int {
+  log.count(((call, ending)) => ending is :answered(pickup) and pickup.at - call.arrives <= 20_000)
+}
+
+// The lines of two_topics close after 90 minutes.
+fn waited_ms(log: Log) -> Int {
+  log.sum(((call, ending)) => match ending {
+    :answered(pickup) => pickup.at - call.arrives
+    :abandoned(_) => call.patience
+    :still_waiting => 90 * 60_000 - call.arrives
+  })
+}
+
+fn expect_counts(total: Tally, log: Log) {
+  expect total.calls == log.size
+  expect total.answered == log.count(((_, ending)) => ending is :answered(_))
+  expect total.abandoned == log.count(((_, ending)) => ending is :abandoned(_))
+  expect total.still_waiting == log.count(((_, ending)) => ending is :still_waiting)
+  expect total.prompt == prompt_calls(log)
+  expect total.waited_ms == waited_ms(log)
+}
+
+// Sums of floats differ a little with their order.
+fn is_same_range(actual: Range?, expected: Range?) -> Bool {
+  (some(a), some(b)) = (actual, expected) else return actual == expected
+  is_near(a.low, b.low, 1e-4) and is_near(a.high, b.high, 1e-4)
+}
+
+fn expect_service(service: Service, days: [Log], belongs: fn(Call) -> Bool) {
+  var all = Log(), prompt = PerCall.new(), wait = PerCall.new()
+  for whole_day in days {
+    log = whole_day.filter(((call, _)) => belongs(call))
+    prompt.add_day(F64(prompt_calls(log)), log.size)
+    wait.add_day(F64(waited_ms(log)) / 1000.0, log.size)
+    all.append(log)
+  }
+
+  expect_counts(service.total, all)
+  expect is_near(service.wait_seconds.mean(), F64(waited_ms(all)) / 1000.0 / F64(all.size), 1e-9)
+  expect is_same_range(service.prompt.share_range(), prompt.share_range())
+  expect is_same_range(service.wait_seconds.mean_range(), wait.mean_range())
+}
+
+// With 70 days, some of the 64 parts of the work have more than one.
+test "a trial counts each call of each trial day once" {
+  trials = Trials { seed: 3, days: each(2, 70) }
+  rosters: List<Roster> = [[0, 0], [2, 0], [1, 2]]
+  totals = trials.compare(two_topics(), rosters)
+  for at, roster in rosters {
+    days = List.filled_by(trials.days, index => trials.trial_day(two_topics(), index))
+    expect_counts(totals[at], days.flat_map(calls => played(two_topics(), roster, calls)))
+  }
+}
+
+test "a report counts each call under its topic, and the half hour in which it arrived" {
+  trials = Trials { seed: 3, days: each(2, 70) }
+  roster: Roster = each([0, 0], [2, 0], [1, 2])
+  days = List.filled_by(trials.days, index => {
+    played(two_topics(), roster, trials.report_day(two_topics(), index))
+  })
+
+  results = trials.measure(two_topics(), roster)
+  expect results.by_topic.size == 2 and results.by_period.size == 3
+  expect_service(results.whole_day, days, _ => true)
+  for index, service in results.by_topic {
+    expect_service(service, days, call => call.topic == index)
+  }
+
+  for index, service in results.by_period {
+    expect_service(service, days, call => index * 30 <= call.arrives / 60_000 < index * 30 + 30)
+  }
 }
 
 fn sum_of(services: [Service]) -> Tally {
