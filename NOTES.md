@@ -33,6 +33,7 @@
 - A shift that only shortens waits may be added on the way to the target. If the target isn't
   reached, the roster is cut back to the last step that set a new best share in its trial.
 - A share of prompt calls is rounded down, and a range outward. A range needs calls on two days.
+- A range for Wait reaches further up than down, and is left out if nobody waited.
 - In the table of topics, Agents counts everyone on the roster who knows the topic.
 - If nobody calls on any of the report's days, there's no verdict, and the exit code is 2.
 - A run that takes over two seconds shows its steps on standard error, if that's a terminal.

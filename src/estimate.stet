@@ -55,10 +55,17 @@ fn PerCall.variance(self) -> F64? {
 }
 
 // The range for an amount that's never negative, such as a wait.
+//
+// Waits are lopsided: much of their total comes from a few bad days. A sample that misses those has
+// both a low mean and a small margin, so the high end reaches further, by more the larger the
+// margin is beside the mean. The factor of 2 was measured on simulated days (see trials.tests).
 pub fn PerCall.mean_range(self) -> Range? {
   (mean, variance) = (try @mean(), try @variance())
+
+  // Days on which nobody waited say nothing about how long a wait would be.
+  if mean == 0.0 { return none }
   margin = student_t(@days - 1) * variance.sqrt()
-  Range { low: max(mean - margin, 0.0), high: mean + margin }
+  Range { low: max(mean - margin, 0.0), high: mean + margin * (1.0 + 2.0 * margin / mean) }
 }
 
 // The range for a share of the calls. It's Wilson's interval, for the number of independent calls

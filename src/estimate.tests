@@ -18,9 +18,24 @@ test "Student's t matches the printed tables" {
   expect student_t(degrees).to_fixed(3) == t
 }
 
-test "with one call a day, the range is the textbook t interval" {
-  // The mean is 12, and its standard error is 2 / sqrt(3).
-  expect shown(of_days([(10.0, 1), (12.0, 1), (14.0, 1)]).mean_range()) == "7.031 to 16.969"
+test "with one call a day, the range is the textbook t interval, with a longer high end" {
+  // The standard error is 2 / sqrt(3), so the margin is 4.9686, and twice its square is 49.374.
+  expect shown(of_days([(10.0, 1), (12.0, 1), (14.0, 1)]).mean_range()) == "7.031 to 21.083"
+
+  // Days that differ little beside their mean get almost the same margin on each side.
+  steady = of_days([(9998.0, 1), (10_000.0, 1), (10_002.0, 1)])
+  expect shown(steady.mean_range()) == "9995.031 to 10004.974"
+}
+
+test "one bad day among quiet ones leaves room for worse, but not for less than nothing" {
+  // The mean is 2, and so is its standard error, so the margin is 5.552.
+  days = List.filled(4, (0.0, 1)) + [(10.0, 1)]
+  expect shown(of_days(days).mean_range()) == "0.000 to 38.377"
+}
+
+test "there's no range for the wait until somebody has waited" {
+  sums = of_days(List.filled(5, (0.0, 30)))
+  expect sums.mean() == 0.0 and sums.mean_range() is none
 }
 
 test "a busy day weighs more than a quiet one" {

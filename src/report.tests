@@ -37,7 +37,7 @@ test "a row has daily counts, the share and the wait, with their ranges" {
   for prompt in [14.0, 16.0] { service.prompt.add_day(prompt, 20) }
   for waited in [100.0, 102.0] { service.wait_seconds.add_day(waited, 20) }
   expect service_cells(service, Target { percent: 80, within_seconds: 20 }, 2)
-    == ["20.0", "15.0", "5.0", "0.0", "75.0%", "11.3-98.7%", "5.0 s", "4.4-5.7 s", "low"]
+    == ["20.0", "15.0", "5.0", "0.0", "75.0%", "11.3-98.7%", "5.0 s", "4.4-5.9 s", "low"]
 }
 
 test "a roster that meets the target passes, and every period has a row" {

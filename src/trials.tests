@@ -173,3 +173,41 @@ test "with patience as long as a call, callers hang up as Erlang A says" {
   expect is_near(F64(service.total.abandoned) / F64(service.total.calls), 0.31402 / 6.0, 0.003)
   expect is_near(service.wait_seconds.mean(), 0.31402 * 30.0, 0.5)
 }
+
+const weekday: [u8] = embed "../examples/weekday.json"
+
+fn rows(results: Results) -> List<Service> {
+  [results.whole_day] + results.by_period + results.by_topic
+}
+
+// How many ranges there were, and how many of them held the long-run figure.
+data Coverage { ranges: Int = 0, held: Int = 0 }
+
+fn Coverage.check(edit self, range: Range?, long_run: F64?) {
+  if (range, long_run) is (some(Range { low, high }), some(value)) {
+    @ranges += 1
+    @held += Int(low <= value <= high)
+  }
+}
+
+// With every agent at work, most callers don't wait at all and a few wait for minutes.
+test "on simulated days, about 95% of ranges hold the long-run wait and share" {
+  set_time_limit(120s)
+  example = plan.parse(weekday)
+  everyone: Roster = example.shifts.map(shift => Size(shift.available))
+  long_run = rows(Trials { seed: -1, days: 5000 }.measure(example, everyone))
+  for days in [5, 20, 100] {
+    var waits = Coverage {}, shares = Coverage {}
+    for seed in 0..60 {
+      for row, service in rows(Trials { seed, days }.measure(example, everyone)) {
+        waits.check(service.wait_seconds.mean_range(), long_run[row].wait_seconds.mean())
+        shares.check(service.prompt.share_range(), long_run[row].prompt.mean())
+      }
+    }
+
+    // Leaving ranges out is no way to pass, and nor is making them so wide that they never miss.
+    expect shares.ranges == 60 * long_run.size and waits.ranges * 100 >= shares.ranges * 85
+    expect 94 <= waits.held * 100 / waits.ranges <= 98
+    expect 92 <= shares.held * 100 / shares.ranges <= 98
+  }
+}
