@@ -1,5 +1,6 @@
 import ./plan { Percent, Shift }
 import ./samples { plan_of, shift, tally_of, topic }
+import ./trials { Results }
 
 fn morning(shifts: [Shift]) -> Plan {
   plan_of([topic("billing", [20.0, 0.0, 10.0], 180.0, 60.0)], shifts)
@@ -40,6 +41,97 @@ test "a row has daily counts, the share and the wait, with their ranges" {
     == ["20.0", "15.0", "5.0", "0.0", "75.0%", "11.3-98.7%", "5.0 s", "4.4-5.9 s", "low"]
 }
 
+// Four days that are all alike, so that a row has one day's figures. Its range for Wait then has
+// no width, and its range for Prompt is Wilson's for four days' calls, with t = 3.182.
+fn four_days_of(day: Tally) -> Service {
+  var service = Service {}
+  for _ in 0..4 {
+    service.total.add(day)
+    service.prompt.add_day(F64(day.prompt), day.calls)
+    service.wait_seconds.add_day(F64(day.waited_ms) / 1000.0, day.calls)
+  }
+
+  service
+}
+
+const two_skills = """
+  \{
+    "opens": "09:00",
+    "target": \{ "percent": 72.5, "within_seconds": 30 },
+    "topics": [
+      \{ "name": "billing", "calls": [1, 1], "handling_seconds": 1, "patience_seconds": 1 },
+      \{ "name": "repairs", "calls": [1, 1], "handling_seconds": 1, "patience_seconds": 1 }
+    ],
+    "shifts": [
+      \{ "name": "unused", "hours": ["09:00-10:00"], "topics": ["billing"], "available": 6 },
+      \{
+        "name": "split", "hours": ["08:00-09:15", "09:30-12:00"],
+        "topics": ["repairs", "billing"], "available": 5
+      },
+      \{ "name": "late", "hours": ["09:40-10:40"], "topics": ["repairs"], "available": 4 }
+    ]
+  }
+  """
+
+// The results are made up so that no two columns agree, and each figure can be checked by hand.
+test "every figure is printed in its place" {
+  day = tally_of(200, 40, late: 13, still_waiting: 3)
+  staffing = Staffing {
+    roster: [0, 2, 1],
+    steps: [
+      Step { shift: 1, total: tally_of(1, 4, late: 1) },
+      Step { shift: 2, total: tally_of(4, 2, late: 1, still_waiting: 1) },
+      Step { shift: 1, total: day },
+    ],
+    results: Results {
+      whole_day: four_days_of(day),
+      by_period: [
+        four_days_of(tally_of(40, 19, late: 5)),
+        four_days_of(tally_of(160, 21, late: 8, still_waiting: 3)),
+      ],
+      by_topic: [
+        four_days_of(tally_of(110, 11, late: 6, still_waiting: 1)),
+        four_days_of(tally_of(90, 29, late: 7, still_waiting: 2)),
+      ],
+    },
+  }
+
+  expect render(plan.parse(two_skills), Trials { seed: 7, days: 4 }, staffing) == """
+    PASSING: 78.12% of calls were answered within 30 s. The target is 72.5%.
+    The 95% confidence range is 73.7-82.0%.
+    In 4 days (seed 7) there were 1,024 calls: 852 answered, 160 abandoned and 12 still waiting.
+
+    Roster: 3 agents, 8.5 hours a day
+    Shift  Hours                     Topics            Agents  Available
+    split  08:00-09:15, 09:30-12:00  repairs, billing       2          5
+    late   09:40-10:40               repairs                1          4
+
+    Shifts in the order they were added
+    Step  Shift  Prompt  Abandoned
+    1     split   16.6%      66.7%
+    2     late    50.0%      25.0%
+    3     split   78.1%      15.6%
+
+    By half hour, on an average day
+    Period   Agents  Calls  Answered  Abandoned  Waiting  Prompt   95% range    Wait    95% range
+    09:00       1.0   64.0      45.0       19.0      0.0   62.5%  52.5-71.5%   5.0 s    4.9-5.0 s  low
+    09:30       2.7  192.0     168.0       21.0      3.0   83.3%  78.6-87.2%  30.7 s  30.7-30.8 s
+    All day          256.0     213.0       40.0      3.0   78.1%  73.7-82.0%  24.3 s  24.2-24.3 s
+
+    By topic, on an average day
+    Topic    Agents  Calls  Answered  Abandoned  Waiting  Prompt   95% range    Wait    95% range
+    billing       2  128.0     116.0       11.0      1.0   85.9%  80.3-90.2%  17.0 s  16.9-17.0 s
+    repairs       3  128.0      97.0       29.0      2.0   70.3%  63.5-76.3%  31.6 s  31.6-31.7 s  low
+
+    Prompt   the share of all calls answered within 30 s, marked "low" if it's under the target
+    Wait     the mean time in the queue, including calls that were never answered
+    Waiting  calls that were still in the queue when the lines closed
+    Ranges are for the long-run average. Single days vary more.
+
+    PASSING: 78.12% of calls were answered within 30 s. The target is 72.5%.\n
+    """
+}
+
 test "a roster that meets the target passes, and every period has a row" {
   report = report_on(morning([shift("08:00-09:30", [0], 9)]))
   expect report.starts_with("PASSING: 8") and not report.contains("FAILING")
@@ -74,7 +166,7 @@ test "a result that could go either way says so" {
   total = staffing.results.whole_day.total
   near = Target { ..plan.target, percent: Percent.units(total.prompt * 10_000 / total.calls) }
   expect render(Plan { ..plan, target: near }, trials, staffing).contains("either way")
-  far = Target { ..plan.target, percent: 50 }
+  far = Target { ..plan.target, percent: each(50, 99) }
   expect not render(Plan { ..plan, target: far }, trials, staffing).contains("either way")
 }
 

@@ -25,13 +25,19 @@ pub fn plan_of(topics: [Topic], shifts: [Shift]) -> Plan {
   Plan { opens, periods: topics[0].calls.size, target, topics, shifts }
 }
 
-// Counts calls that arrive at opening: some answered at once, and some abandoned after a second.
-pub fn tally_of(prompt: Int, abandoned: Int) -> Tally {
+// Counts calls that arrive at opening: some answered at once, some abandoned after a second, some
+// answered after a minute and some that wait for the whole half hour.
+pub fn tally_of(prompt: Int, abandoned: Int, late: Int = 0, still_waiting: Int = 0) -> Tally {
   plan = plan_of([topic("t", [1.0], 1.0, 1.0)], [])
   call = Call { caller: 0, topic: 0, arrives: 0, handling: 1, patience: 1000, luck: 0 }
   pickup = Pickup { agent: Agent { shift: 0, seat: 0 }, at: 0 }
   var tally = Tally.new()
   for _ in 0..prompt { tally.count(call, :answered(pickup), plan) }
   for _ in 0..abandoned { tally.count(call, :abandoned(1000), plan) }
+  for _ in 0..late {
+    tally.count(call, :answered(Pickup { ..pickup, at: 60_000 }), plan)
+  }
+
+  for _ in 0..still_waiting { tally.count(call, :still_waiting, plan) }
   tally
 }
