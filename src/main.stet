@@ -38,6 +38,24 @@ fn show_progress(steps: [Step], elapsed: Duration) {
 }
 
 fn main() -> u8 {
+  // A report is for the plan that was read, and has its own roster's results on the days asked for.
+  claim before report.render(reported, days, staffed) {
+    last plan.parse returned read
+      and identical(reported, read)
+      and any cli.read<Options>(_, _, _, _, _) returned asked {
+        days.seed == asked.seed and days.days == asked.days
+      }
+      and identical(staffed.results, days.measure(reported, staffed.roster))
+  }
+
+  // Once a report is written, it's all that was printed, and the exit code agrees with its label.
+  claim not (io.write_stdout returned _) or any report.render(_, _, _) returned text {
+    io.printed() == text.bytes and result == if text.starts_with("PASSING") { 0 } else { 1 }
+  }
+
+  // Without a report, the exit code can't be taken for a verdict, unless it's the 0 of --help.
+  claim result >= 2 or io.write_stdout returned _ or cli.read<Options> failed _
+
   options = cli.read<Options>("staffing") catch e { return cli.report(e) }
   source = io.reader_or_stdin(options.plan.path()).read_all() catch e {
     return stop(:bad_input, "{options.plan.text()}: {e.reason}")

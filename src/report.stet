@@ -14,7 +14,8 @@ type Row = List<Text>
 const no_figure = "-"
 
 pub fn render(plan: Plan, trials: Trials, staffing: Staffing) -> Text {
-  // The report opens with FAILING just when the roster misses the target.
+  // The report opens with PASSING just when the roster meets the target, and else with FAILING.
+  claim result.starts_with("PASSING") == staffing.results.whole_day.total.meets(plan.target)
   claim result.starts_with("FAILING") == not staffing.results.whole_day.total.meets(plan.target)
 
   total = staffing.results.whole_day.total

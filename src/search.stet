@@ -79,6 +79,9 @@ spec fn is_available(roster: [Size], shifts: [Shift]) -> Bool {
 pub fn staff(plan: Plan, trials: Trials, on_step: fn([Step])) -> Staffing {
   claim is_available(result.roster, plan.shifts)
 
+  // The results are those of the roster that's returned, even if it was cut back.
+  claim identical(result.results, trials.measure(plan, result.roster))
+
   nobody: Roster = List.filled(plan.shifts.size, 0)
   var current = Staffing { roster: nobody, steps: [], results: trials.measure(plan, nobody) }
   var trial = trials.compare(plan, [nobody])[0]
