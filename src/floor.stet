@@ -28,6 +28,7 @@ data Booking { agent: Agent, start: Int, end: Int }
 pub type Floor {
   pub readonly shifts: [Shift],
   pub readonly closes: Int,
+  pub readonly roster: [Size],
   teams: List<Team>,
   shifts_by_topic: List<List<Int>>,
   bookings: ProofOnly<List<Booking>> = proof_only([]),
@@ -40,6 +41,10 @@ pub type Floor {
       }
     }
   }
+
+  // There's a seat for each agent on the roster, and for nobody else.
+  claim @teams.size == @roster.size == @shifts.size
+    and every shift, team in @teams { team.free_at.size == @roster[shift] }
 
   claim every booking in @bookings {
     0 <= booking.agent.shift < @teams.size
@@ -56,10 +61,12 @@ pub type Floor {
 pub fn Floor.new(plan: Plan, roster: [Size]) -> Floor {
   require roster.size == plan.shifts.size
   claim identical(result.shifts, plan.shifts) and result.closes == plan.closes()
+  claim result.roster == roster
 
   Floor {
     shifts: plan.shifts,
     closes: plan.closes(),
+    roster,
     teams: roster.map(agents => Team { free_at: List.filled(agents, 0) }),
     shifts_by_topic: List.filled_by(
       plan.topics.size,
@@ -115,7 +122,10 @@ fn Floor.first_pickup(self, call: Call) -> Pickup? {
 
 // Settles a call. Calls have to be offered in the order in which they join the queue.
 pub fn Floor.offer(edit self, call: Call) -> Ending {
-  claim identical(@shifts, old @shifts) and @closes == old @closes
+  claim identical(@shifts, old @shifts) and @closes == old @closes and @roster == old @roster
+
+  // Only an agent who is on the roster picks up.
+  claim if result is :answered(Pickup { agent, .. }) { 0 <= agent.seat < @roster[agent.shift] }
 
   // An agent only picks up a call on a topic they know, during their shift, with the caller there.
   claim if result is :answered(Pickup { agent, at }) {
