@@ -69,8 +69,14 @@ pub fn Hours.overlaps(self, other: Hours) -> Bool { @covers(other.start) or othe
 // A stretch of the simulated day, in milliseconds. It doesn't include its end.
 pub data Span { start: Int, end: Int }
 
-// Returns the parts of `hours` during which the lines are open, earliest first.
-pub fn spans_while_open(hours: [Hours], opens: ClockTime, open_minutes: Int) -> List<Span> {
+// Earliest first.
+pub type Spans = List<Span>
+  where every later in 0..it.size {
+    every earlier in 0..later { it[earlier].start <= it[later].start }
+  }
+
+// Returns the parts of `hours` during which the lines are open.
+pub fn spans_while_open(hours: [Hours], opens: ClockTime, open_minutes: Int) -> Spans {
   var spans = List<Span>()
   for minute in 0..open_minutes {
     if not hours.any(stretch => stretch.covers(opens.plus_minutes(minute))) { continue }

@@ -5,7 +5,7 @@
 // call is booked straight away with whoever could pick it up first.
 
 import ./callers { Call }
-import ./clock { Span }
+import ./clock { Span, Spans }
 import ./plan { Plan, Shift }
 
 // The number of agents on each of the plan's shifts.
@@ -21,6 +21,9 @@ type Team {
   free_at: List<Int>,  // when each seat's last call ends
   next_seat: Int = 0,  // the one that's free first
 }
+  claim every time in @free_at {
+    0 <= @next_seat < @free_at.size and @free_at[@next_seat] <= time
+  }
 
 // A call that an agent has taken.
 data Booking { agent: Agent, start: Int, end: Int }
@@ -52,9 +55,24 @@ pub type Floor {
       and booking.end <= @teams[booking.agent.shift].free_at[booking.agent.seat]
   }
 
+  // Only a call keeps an agent busy.
+  claim every shift, team in @teams {
+    every seat, time in team.free_at {
+      time == 0 or any booking in @bookings {
+        booking.agent.shift == shift and booking.agent.seat == seat and booking.end == time
+      }
+    }
+  }
+
   claim every topic, indexes in @shifts_by_topic {
     every index in indexes {
       0 <= index < @shifts.size and @shifts[index].topics.has(topic)
+    }
+  }
+
+  claim every topic, indexes in @shifts_by_topic {
+    every index, shift in @shifts {
+      if @roster[index] > 0 and shift.topics.has(topic) { indexes.has(index) }
     }
   }
 
@@ -79,6 +97,9 @@ pub fn Floor.new(plan: Plan, roster: [Size]) -> Floor {
 // skills free for the calls that only they can take.
 fn shifts_for(topic: Int, shifts: [Shift], roster: [Size]) -> List<Int> {
   claim every index in result { 0 <= index < shifts.size and shifts[index].topics.has(topic) }
+  claim every index, shift in shifts {
+    if roster[index] > 0 and shift.topics.has(topic) { result.has(index) }
+  }
 
   var indexes = List<Int>()
   for index, shift in shifts {
@@ -93,8 +114,11 @@ spec fn is_on_duty(spans: [Span], time: Int) -> Bool {
   any span in spans { span.start <= time < span.end }
 }
 
-fn next_on_duty(spans: [Span], from: Int) -> Int? {
+fn next_on_duty(spans: Spans, from: Int) -> Int? {
   claim if result is some(time) { time >= from and is_on_duty(spans, time) }
+  claim every time: Int {
+    if time >= from and is_on_duty(spans, time) { result is some(first) and first <= time }
+  }
 
   for span in spans {
     time = max(from, span.start)
@@ -104,12 +128,46 @@ fn next_on_duty(spans: [Span], from: Int) -> Int? {
   none
 }
 
+// The agent is on the roster, knows the topic, is on duty and has finished all their calls.
+spec fn Floor.could_pick_up(self, agent: Agent, topic: Int, time: Int) -> Bool {
+  0 <= agent.shift < @roster.size
+    and 0 <= agent.seat < @roster[agent.shift]
+    and @shifts[agent.shift].topics.has(topic)
+    and is_on_duty(@shifts[agent.shift].on_duty, time)
+    and every booking in @bookings {
+      if booking.agent == agent { booking.end <= time }
+    }
+}
+
 // Returns the first chance, before closing, that anyone has to pick up a call.
 fn Floor.first_pickup(self, call: Call) -> Pickup? {
+  claim every agent: Agent {
+    every time in call.arrives..@closes {
+      if @could_pick_up(agent, call.topic, time) { result is some(first) and first.at <= time }
+    }
+  }
+
   var first: Pickup? = none, time_to_beat = @closes
-  for shift in @shifts_by_topic[call.topic] {
+  for tried, shift in @shifts_by_topic[call.topic] {
+    invariant time_to_beat == (first?.at else @closes)
+    invariant every agent: Agent {
+      every time in call.arrives..time_to_beat {
+        if @shifts_by_topic[call.topic][..tried].has(agent.shift) {
+          not @could_pick_up(agent, call.topic, time)
+        }
+      }
+    }
+
     team = @teams[shift]
     from = max(call.arrives, team.free_at[team.next_seat])
+    prove every agent: Agent {
+      every time in call.arrives..@closes {
+        if agent.shift == shift and @could_pick_up(agent, call.topic, time) {
+          time >= team.free_at[agent.seat] and time >= from
+        }
+      }
+    }
+
     at = next_on_duty(@shifts[shift].on_duty, from) else continue
     if at >= time_to_beat { continue }
     first = Pickup { agent: Agent { shift, seat: team.next_seat }, at }
@@ -138,6 +196,16 @@ pub fn Floor.offer(edit self, call: Call) -> Ending {
   // A caller hangs up just when their patience runs out, and otherwise waits until closing.
   claim if result is :abandoned(at) { at == call.arrives + call.patience and at < @closes }
   claim if result is :still_waiting { call.arrives + call.patience >= @closes }
+
+  // No caller is kept waiting, or lost, while an agent could take their call.
+  claim every agent: Agent {
+    every time in call.arrives..@closes {
+      if time <= call.arrives + call.patience
+          and (old self).could_pick_up(agent, call.topic, time) {
+        result is :answered(pickup) and pickup.at <= time
+      }
+    }
+  }
 
   // The claim on Floor covers every answered call, for all of its handling time.
   claim @bookings

@@ -1,7 +1,7 @@
 // The manager's plan: the calls to expect, the shifts that could be worked and the target.
 
 import json { Json }
-import ./clock { ClockTime, Hours, Span }
+import ./clock { ClockTime, Hours, Spans }
 
 // A day's callers are held in memory while it's played.
 const max_calls_per_day = 1_000_000
@@ -41,8 +41,8 @@ PlanFile is Json
 pub data Shift {
   name: Text,
   hours: List<Hours>,
-  on_duty: List<Span>,  // its hours while the lines are open, earliest first
-  topics: List<Int>,    // positions in the plan's topics, each listed once
+  on_duty: Spans,     // its hours while the lines are open
+  topics: List<Int>,  // positions in the plan's topics, each listed once
   available: AgentCount,
 }
 

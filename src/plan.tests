@@ -1,3 +1,5 @@
+import ./clock { Span }
+
 const sample = """
   \{
     "opens": "08:00",
