@@ -59,7 +59,11 @@ pub data Plan {
 }
 
 // Returns the time at which the lines close.
-pub fn Plan.closes(self) -> Int { @periods * clock.ms_per_period }
+pub fn Plan.closes(self) -> Int {
+  claim result == @periods * 30 * 60 * 1000
+
+  @periods * clock.ms_per_period
+}
 
 // Says what's wrong with a plan, for the person who wrote it.
 pub data Mistake { message: Text }
@@ -113,6 +117,16 @@ fn check_volume(topics: [Topic]) {
 }
 
 fn resolve_shift(entry: ShiftEntry, file: PlanFile, periods: PeriodCount) -> Shift {
+  // Its agents know just the topics that the manager named.
+  claim if succeeds {
+    result.topics.size == entry.topics.size
+      and every at, topic in result.topics { file.topics[topic].name == entry.topics[at] }
+  }
+
+  claim if succeeds {
+    result.available == entry.available and result.hours == entry.hours
+  }
+
   shift = "shift {json.quote(entry.name)}"
   if entry.topics.is_empty() { fail mistake("{shift} has no topics") }
   check_distinct(shift, entry.topics)

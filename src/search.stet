@@ -16,9 +16,26 @@ fn score(trial: Tally) -> i128 {
   if trial.calls == 0 { 0 } else { i128(trial.prompt) * 1_000_000_000_000_000 / trial.calls }
 }
 
+proof fn score_keeps_order(a: Tally, b: Tally) {
+  require a.calls > 0 and b.calls > 0
+  claim if score(a) > score(b) { a.prompt * b.calls > b.prompt * a.calls }
+
+  spec scale = 1_000_000_000_000_000
+  prove score(a) * a.calls <= a.prompt * scale
+  prove b.prompt * scale < (score(b) + 1) * b.calls
+  prove score(a) * a.calls * b.calls <= a.prompt * scale * b.calls
+  prove b.prompt * scale * a.calls < (score(b) + 1) * b.calls * a.calls
+}
+
 // In a long queue, it may take several more agents before any call is answered promptly. Shorter
 // waits count as help so that the search carries on through that stretch.
 fn helps(trial: Tally, before: Tally) -> Bool {
+  // No shift counts as help without a real gain, however the scores were rounded.
+  claim if result and trial.calls > 0 and before.calls > 0 {
+    trial.prompt * before.calls > before.prompt * trial.calls or trial.waited_ms < before.waited_ms
+  }
+
+  proof if trial.calls > 0 and before.calls > 0 { score_keeps_order(trial, before) }
   score(trial) > score(before) or trial.waited_ms < before.waited_ms
 }
 
@@ -49,8 +66,16 @@ fn try_shifts(plan: Plan, trials: Trials, roster: Roster) -> List<Candidate> {
       and roster[candidate.shift] < plan.shifts[candidate.shift].available
   }
 
+  claim every index, shift in plan.shifts {
+    if roster[index] < shift.available { result.map(candidate => candidate.shift).has(index) }
+  }
+
   var open = List<Int>(), rosters = List<Roster>()
   for index, shift in plan.shifts {
+    invariant every earlier in 0..index {
+      if roster[earlier] < plan.shifts[earlier].available { open.has(earlier) }
+    }
+
     if roster[index] >= shift.available { continue }
     var larger = copy roster
     larger[index] += 1
@@ -78,6 +103,11 @@ spec fn is_available(roster: [Size], shifts: [Shift]) -> Bool {
 // best share in its trial. `on_step` is given the steps so far after each one.
 pub fn staff(plan: Plan, trials: Trials, on_step: fn([Step])) -> Staffing {
   claim is_available(result.roster, plan.shifts)
+
+  // The steps add up to the roster.
+  claim every shift, agents in result.roster {
+    agents == result.steps.count(step => step.shift == shift)
+  }
 
   // The results are those of the roster that's returned, even if it was cut back.
   claim identical(result.results, trials.measure(plan, result.roster))

@@ -8,7 +8,7 @@ import ./callers { Call }
 import ./clock
 import ./day
 import ./estimate { PerCall }
-import ./floor { Roster }
+import ./floor { Floor, Roster }
 import ./plan { Plan }
 import ./tally { Tally }
 
@@ -69,6 +69,15 @@ fn Service.add(edit self, other: Service) {
 pub data Results { whole_day: Service, by_period: List<Service>, by_topic: List<Service> }
 
 fn Results.add_day(edit self, plan: Plan, roster: [Size], first_calls: [Call]) {
+  // Each call that's settled is counted once, by how it ended.
+  claim @whole_day.total.calls == old @whole_day.total.calls + Floor.offer.calls.size
+  claim @whole_day.total.answered
+    == old @whole_day.total.answered
+      + Floor.offer.calls.count(offer => offer.result is some(:answered(_)))
+  claim @whole_day.total.abandoned
+    == old @whole_day.total.abandoned
+      + Floor.offer.calls.count(offer => offer.result is some(:abandoned(_)))
+
   var whole_day = Tally.new()
   var by_period = List.filled(plan.periods, Tally.new())
   var by_topic = List.filled(plan.topics.size, Tally.new())
