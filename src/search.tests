@@ -87,6 +87,32 @@ test "when nobody knows a topic, it gives up without padding the roster" {
   expect not staffing.meets(plan) and staffing.steps.size == agents
 }
 
+test "of two shifts that do the same work, the shorter is added, wherever it's listed" {
+  plan = plan_of(
+    [topic("a", [30.0], 180.0, 60.0)],
+    [shift("08:00-08:30", [0], 0), shift("08:00-12:00", [0], 9), shift("08:00-09:00", [0], 9)],
+  )
+
+  staffing = staffed(plan)
+  expect staffing.roster[..2] == [0, 0] and staffing.meets(plan)
+}
+
+test "shifts that only shortened waits are taken off a roster that fails" {
+  // The late shift starts long after the last call, so it can't answer any of them promptly.
+  early_agents = each(0, 2)
+  plan = plan_of(
+    [topic("a", [40.0, 0.0], 180.0, 1e9)],
+    [shift("08:00-08:10", [0], Size(early_agents)), shift("08:40-09:00", [0], 3)],
+  )
+
+  trials = Trials { seed: 1, days: 10 }
+  var steps_tried = 0
+  staffing = staff(plan, trials, steps => { steps_tried = steps.size })
+  expect steps_tried == early_agents + 3
+  expect staffing.roster == [Size(early_agents), 0] and staffing.steps.size == early_agents
+  expect staffing.results == trials.measure(plan, staffing.roster) and not staffing.meets(plan)
+}
+
 test "with no shifts, the roster is empty" {
   plan = plan_of([topic("a", [10.0], 180.0, 60.0)], [])
   expect staffed(plan).steps.is_empty() and not staffed(plan).meets(plan)
