@@ -72,6 +72,24 @@ test "the given share of callers call back, after the given delay" {
   )
 }
 
+test "a call-back has fresh patience, and is made if it's due at any time before closing" {
+  persistent = Topic {
+    ..topic("a", [200.0], 200.0, 60.0),
+    call_back: CallBack { percent: 99, after_seconds: 600.0 },
+  }
+
+  var same_patience = 0, made = 0
+  for call in draw_day(plan_of([persistent], []), 1, 0) {
+    again = call.call_back(persistent, clock.ms_per_day) else continue
+    expect call.call_back(persistent, again.arrives + 1) == again
+    expect call.call_back(persistent, again.arrives) is none
+    made += 1
+    same_patience += Int(again.patience == call.patience)
+  }
+
+  expect made > 150 and same_patience == 0
+}
+
 test "a huge mean gives lengths that outlast the day" {
   calls = draw_day(plan_of([topic("a", [50.0], F64.max_value(), 1e30)], []), 1, 0)
   expect calls.all(call => call.handling == clock.ms_per_day and call.patience == clock.ms_per_day)

@@ -70,7 +70,9 @@ test "a day ends just as it does with a real queue" (seed: Int) {
   var rng = random.new(seed)
   habit = CallBack { percent: 60, after_seconds: 0.005 }
   subject = Topic { ..topic("t", [1.0], 1.0, 0.008), call_back: habit }
-  plan = plan_of([subject, subject, subject], List.filled_by(4, _ => random_shift(edit rng)))
+  eager = Topic { ..subject, call_back: CallBack { percent: 90, after_seconds: 0.002 } }
+  topics = [subject, eager, Topic { ..subject, call_back: none }]
+  plan = plan_of(topics, List.filled_by(4, _ => random_shift(edit rng)))
   roster: List<Size> = List.filled_by(4, _ => Size(rng.below(4)))
   arrivals = List.filled_by(rng.below(50), _ => rush + rng.below(60)).sorted()
   first_calls = List.filled_by(arrivals.size, caller => Call {
