@@ -35,6 +35,40 @@ test "spans count from opening, and leave out breaks and closed hours" {
   expect spans(["17:00-20:00"], "08:00", 540).is_empty()
 }
 
+test "a break of one minute is kept" {
+  expect spans(["08:00-09:00", "09:01-10:00"], "08:00", 540) == [(0, 60), (61, 120)]
+}
+
+// A plain model, which walks around the clock and marks each minute that's worked.
+fn minutes_worked(stretch: Hours) -> Set<Int> {
+  var worked = Set<Int>(), minute: Int = stretch.start.minute
+  loop {
+    worked.add(minute)
+    minute = (minute + 1) % 1440
+    if minute == stretch.end.minute { return worked }
+  }
+}
+
+type HalfHours = Int where 1 <= it <= 48
+
+test "lengths, overlaps and spans agree with the minutes that are worked" (
+  first: Hours,
+  second: Hours,
+  opens: ClockTime,
+  half_hours: HalfHours,
+) {
+  (a, b) = (minutes_worked(first), minutes_worked(second))
+  expect first.minutes() == a.size and first.overlaps(second) == a.has_any(b)
+  on_duty = spans_while_open([first, second], opens, half_hours * 30)
+  for minute in 0..1440 {
+    time_of_day = (opens.minute + minute) % 1440
+    works = minute < half_hours * 30 and (a.has(time_of_day) or b.has(time_of_day))
+    for ms in [minute * 60_000, minute * 60_000 + 59_999] {
+      expect on_duty.count(span => span.start <= ms < span.end) == Int(works)
+    }
+  }
+}
+
 test "a night shift covers both ends of a day that starts at midnight" {
   expect spans(["22:00-06:00"], "00:00", 1440) == [(0, 360), (1320, 1440)]
   expect spans(["22:00-06:00"], "20:00", 720) == [(120, 600)]

@@ -47,6 +47,15 @@ test complaint {
     `shift "early" has hours that overlap: 07:00-08:45 and 08:30-09:00`
 }
 
+test "hours can't overlap any of a shift's earlier hours" {
+  expect complaint(`"07:00-08:45"`, `"07:00-08:45", "12:00-13:00", "08:30-09:00"`)
+    == `shift "early" has hours that overlap: 07:00-08:45 and 08:30-09:00`
+}
+
+test "a day may have just a million calls" {
+  expect complaint("[0, 4]", "[0, 999987.5]") == "accepted"
+}
+
 test "a value that's out of range is refused by name" {
   (before, after, field) = each(
     ("80.5", "0", "target.percent"),
