@@ -1,3 +1,4 @@
+import math { pi }
 import random
 
 fn of_days(days: [(F64, Int)]) -> PerCall {
@@ -16,6 +17,22 @@ fn holds(range: Range?, value: F64) -> Bool { range is some(it) and it.low <= va
 test "Student's t matches the printed tables" {
   (degrees, t) = each((1, "12.706"), (9, "2.262"), (10, "2.228"), (30, "2.042"), (120, "1.980"))
   expect student_t(degrees).to_fixed(3) == t
+}
+
+// With t = sqrt(n) tan(angle), the density of the angle is in proportion to cos(angle)^(n - 1).
+fn area_up_to(angle: F64, degrees: Int) -> F64 {
+  var sum = 0.0
+  for step in 0..2000 {
+    sum += (angle * (F64(step) + 0.5) / 2000.0).cos().pow(F64(degrees - 1))
+  }
+
+  sum * angle
+}
+
+test "Student's t has 95% of its distribution inside it" {
+  degrees = each(1..13)
+  angle = student_t(degrees).atan2(F64(degrees).sqrt())
+  expect (area_up_to(angle, degrees) / area_up_to(pi / 2.0, degrees) - 0.95).abs() < 0.0001
 }
 
 test "with one call a day, the range is the textbook t interval, with a longer high end" {

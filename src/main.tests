@@ -1,5 +1,7 @@
 // These tests run the real main on a simulated machine.
+import unix { FakeStderr, Stderr }
 import server/scenarios { CommandResult, run_command }
+import ./samples
 
 const weekday: [u8] = embed "../examples/weekday.json"
 
@@ -47,6 +49,20 @@ test "the seed decides the callers" with scenarios {
     expect run_command("small.json --days 5 --seed 7") == first
     expect run_command("small.json --days 5 --seed 8").stdout.lines()[0] != first.stdout.lines()[0]
   })
+}
+
+test "it plays 100 days with seed 1, unless it's told otherwise" with scenarios {
+  with_tool(() => {
+    expect run_command("small.json").stdout.contains("\nIn 100 days (seed 1) ")
+    expect run_command("small.json --days 3 --seed 9").stdout.contains("\nIn 3 days (seed 9) ")
+  })
+}
+
+test "progress is only shown on a terminal, after two seconds" with Stderr = FakeStderr.new() {
+  (elapsed, is_terminal, lines) = each((3s, true, 1), (3s, false, 0), (2s, true, 0))
+  Terminal.is_terminal.answer_next(is_terminal)
+  show_progress([Step { shift: 0, total: samples.tally_of(3, 1) }], elapsed)
+  expect Stderr.bytes.utf8() == "step 1: 75.0% answered promptly\n".repeat(lines)
 }
 
 test "the example plan is valid" { expect plan.parse(weekday).periods == 20 }

@@ -150,6 +150,10 @@ test "a failing roster says why it went no further" {
   expect uncovered.starts_with("FAILING") and uncovered.contains("didn't raise the share")
   expect row(uncovered, "08:00").last() == "low"
 
+  one_left = morning([shift("08:00-08:30", [0], 0), shift("09:00-09:30", [0], 2)])
+  expect obstacle(one_left, [0, 1]).contains("didn't raise the share")
+  expect obstacle(one_left, [0, 2]).contains("no more agents")
+
   expect report_on(morning([])).contains("Roster: nobody")
 }
 
