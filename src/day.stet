@@ -13,6 +13,13 @@ pub fn play(plan: Plan, roster: [Size], first_calls: [Call], record: fn(Call, En
   // No call is lost or made up: there's one ending for each first call and each call-back.
   claim Floor.offer.calls.size == first_calls.size + call_backs_made() except [record]
 
+  // The calls go to this roster, on this plan's shifts and hours.
+  claim before Floor.offer(agents, _) {
+    agents.roster == roster
+      and identical(agents.shifts, plan.shifts)
+      and agents.closes == plan.closes()
+  } except [record]
+
   var floor = Floor.new(plan, roster), call_backs = Heap<Call>(), next = 0
   while take_earliest(first_calls, edit next, edit call_backs) is some(call) {
     invariant 0 <= next <= first_calls.size

@@ -79,7 +79,7 @@ pub type Floor {
 pub fn Floor.new(plan: Plan, roster: [Size]) -> Floor {
   require roster.size == plan.shifts.size
   claim identical(result.shifts, plan.shifts) and result.closes == plan.closes()
-  claim result.roster == roster
+  claim result.roster == roster and result.bookings.is_empty()
 
   Floor {
     shifts: plan.shifts,

@@ -22,7 +22,11 @@ proof fn score_keeps_order(a: Tally, b: Tally) {
 
   spec scale = 1_000_000_000_000_000
   prove score(a) * a.calls <= a.prompt * scale
+
+  // Rounding down loses less than one.
   prove b.prompt * scale < (score(b) + 1) * b.calls
+
+  // Both bounds, over the same denominator.
   prove score(a) * a.calls * b.calls <= a.prompt * scale * b.calls
   prove b.prompt * scale * a.calls < (score(b) + 1) * b.calls * a.calls
 }
