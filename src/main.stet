@@ -48,6 +48,13 @@ fn main() -> u8 {
       and identical(staffed.results, days.measure(reported, staffed.roster))
   }
 
+  // That roster is the one that the search chose for that plan.
+  claim before report.render(reported, _, staffed) {
+    last search.staff(searched, _, _) returned chosen
+      and identical(searched, reported)
+      and identical(chosen, staffed)
+  }
+
   // Once a report is written, it's all that was printed, and the exit code agrees with its label.
   claim not (io.write_stdout returned _) or any report.render(_, _, _) returned text {
     io.printed() == text.bytes and result == if text.starts_with("PASSING") { 0 } else { 1 }

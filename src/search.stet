@@ -21,9 +21,11 @@ proof fn score_keeps_order(a: Tally, b: Tally) {
   claim if score(a) > score(b) { a.prompt * b.calls > b.prompt * a.calls }
 
   spec scale = 1_000_000_000_000_000
+
+  // Rounding down gains nothing.
   prove score(a) * a.calls <= a.prompt * scale
 
-  // Rounding down loses less than one.
+  // And it loses less than one.
   prove b.prompt * scale < (score(b) + 1) * b.calls
 
   // Both bounds, over the same denominator.
