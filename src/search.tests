@@ -1,4 +1,4 @@
-import ./plan { CallBack, Topic }
+import ./plan { CallBack, Target, Topic }
 import ./samples { plan_of, shift, tally_of, topic }
 
 fn staffed(plan: Plan, seed: Int = 1) -> Staffing {
@@ -116,4 +116,12 @@ test "shifts that only shortened waits are taken off a roster that fails" {
 test "with no shifts, the roster is empty" {
   plan = plan_of([topic("a", [10.0], 180.0, 60.0)], [])
   expect staffed(plan).steps.is_empty() and not staffed(plan).meets(plan)
+}
+
+test "a quiet line doesn't fail when one more agent would pass" {
+  // Two agents answer every call of these trial days promptly, but miss two on the report days.
+  quiet = plan_of([topic("a", List.filled(16, 1.0), 240.0, 90.0)], [shift("08:00-16:00", [0], 50)])
+  plan = Plan { ..quiet, target: Target { percent: 99, within_seconds: 20 } }
+  staffing = staffed(plan, 9)
+  expect staffing.roster == [3] and staffing.meets(plan)
 }
