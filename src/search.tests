@@ -1,4 +1,5 @@
-import ./plan { CallBack, Target, Topic }
+import random
+import ./plan { Amount, CallBack, Percent, Target, Topic }
 import ./samples { plan_of, shift, tally_of, topic }
 
 fn staffed(plan: Plan, seed: Int = 1) -> Staffing {
@@ -124,4 +125,41 @@ test "a quiet line doesn't fail when one more agent would pass" {
   plan = Plan { ..quiet, target: Target { percent: 99, within_seconds: 20 } }
   staffing = staffed(plan, 9)
   expect staffing.roster == [3] and staffing.meets(plan)
+}
+
+// Few calls and a high target, so that the trial days and the report days often disagree.
+fn quiet_plan(edit rng: random.Rng, shifts: [Shift]) -> Plan {
+  topics = ["a", "b"].map(name => {
+    calls: List<Amount> = List.filled_by(2, _ => Amount(4.0 * rng.float()))
+    topic(name, calls, 400.0, F64(rng.below(3)) * 100.0)
+  })
+
+  percent = Percent.units(10_000 - 500 * rng.below(6))
+  Plan { ..plan_of(topics, shifts), target: Target { percent, within_seconds: 20 } }
+}
+
+test "with enough agents for every topic and hour, any target is met" (seed: Int) {
+  var rng = random.new(seed)
+  plan = quiet_plan(edit rng, [shift("08:00-09:00", [0], 99), shift("08:00-09:00", [1], 99)])
+  staffing = staff(plan, Trials { seed, days: 2 }, _ => {})
+  expect staffing.meets(plan) == (staffing.results.whole_day.total.calls > 0)
+}
+
+test "a roster only fails if no one more agent would make it pass" (seed: Int) {
+  var rng = random.new(seed)
+  shifts = List.filled_by(4, _ => {
+    hours = ["08:00-09:00", "08:00-08:40", "08:20-09:00"][rng.below(3)]
+    shift(hours, rng.sample([0, 1], rng.between(1, 2)), Size(rng.below(4)))
+  })
+
+  plan = quiet_plan(edit rng, shifts)
+  trials = Trials { seed, days: 2 }
+  staffing = staff(plan, trials, _ => {})
+  if staffing.meets(plan) { return }
+  for index, agents in staffing.roster {
+    if agents == shifts[index].available { continue }
+    var larger = copy staffing.roster
+    larger[index] += 1
+    expect not trials.measure(plan, larger).whole_day.total.meets(plan.target)
+  }
 }
