@@ -12,7 +12,8 @@
 2. An agent takes one call at a time.
 3. An agent only takes calls on a topic they know, and only picks up during their shift.
 4. A caller who hangs up counts against the target, however soon they hang up.
-5. A roster that misses the target is labeled as failing.
+5. A roster that misses the target is labeled as failing, and the search doesn't end on one that one
+   more agent would make pass.
 6. Every choice is tested on the same callers, and the same plan and seed give the same report.
 7. The shift that's added is the one that helps most, and no shift gets more agents than it has.
 
@@ -36,4 +37,5 @@
 - A range for Wait reaches further up than down, and is left out if nobody waited.
 - In the table of topics, Agents counts everyone on the roster who knows the topic.
 - If nobody calls on any of the report's days, there's no verdict, and the exit code is 2.
-- A run that takes over two seconds shows its steps on standard error, if that's a terminal.
+- A run that takes over two seconds shows its steps on standard error, if that's a terminal. Their
+  numbers go back if the roster is cut back and tried further on the report's days.

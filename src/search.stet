@@ -3,9 +3,9 @@
 import ./floor { Roster }
 import ./plan { Plan, Shift }
 import ./tally { Tally }
-import ./trials { Results, Trials }
+import ./trials { DaySet, Results, Trials }
 
-// One more agent on a shift, and how the trial days went with them.
+// One more agent on a shift, and how their trial went.
 data Candidate { shift: Int, minutes: Int, trial: Tally }
 
 // Shares are compared, and not counts, because hang-ups lead to call-backs and so to more calls.
@@ -66,7 +66,7 @@ fn choose(candidates: [Candidate], before: Tally) -> Candidate? {
 }
 
 // Tries one more agent on each shift that has any left.
-fn try_shifts(plan: Plan, trials: Trials, roster: Roster) -> List<Candidate> {
+fn try_shifts(plan: Plan, trials: Trials, day_set: DaySet, roster: Roster) -> List<Candidate> {
   claim every candidate in result {
     0 <= candidate.shift < plan.shifts.size
       and roster[candidate.shift] < plan.shifts[candidate.shift].available
@@ -89,7 +89,7 @@ fn try_shifts(plan: Plan, trials: Trials, roster: Roster) -> List<Candidate> {
     rosters.push(larger)
   }
 
-  totals = trials.compare(plan, rosters)
+  totals = trials.compare(plan, rosters, day_set)
   List.filled_by(open.size, at => {
     Candidate { shift: open[at], minutes: plan.shifts[open[at]].minutes(), trial: totals[at] }
   })
@@ -105,25 +105,47 @@ spec fn is_available(roster: [Size], shifts: [Shift]) -> Bool {
     and every index in 0..shifts.size { roster[index] <= shifts[index].available }
 }
 
+// The roster is one that could be worked, the steps add up to it, and the results are its own.
+spec fn Staffing.is_sound(self, plan: Plan, trials: Trials) -> Bool {
+  is_available(@roster, plan.shifts)
+    and every shift, agents in @roster { agents == @steps.count(step => step.shift == shift) }
+    and identical(@results, trials.measure(plan, @roster))
+}
+
+fn Staffing.meets(self, plan: Plan) -> Bool { @results.whole_day.total.meets(plan.target) }
+
 // Adds shifts until the target is met. If it can't be, returns the first roster that reached the
-// best share in its trial. `on_step` is given the steps so far after each one.
+// best share on the trial days. `on_step` is given the steps so far after each one.
 pub fn staff(plan: Plan, trials: Trials, on_step: fn([Step])) -> Staffing {
-  claim is_available(result.roster, plan.shifts)
-
-  // The steps add up to the roster.
-  claim every shift, agents in result.roster {
-    agents == result.steps.count(step => step.shift == shift)
-  }
-
-  // The results are those of the roster that's returned, even if it was cut back.
-  claim identical(result.results, trials.measure(plan, result.roster))
+  claim result.is_sound(plan, trials)
 
   nobody: Roster = List.filled(plan.shifts.size, 0)
-  var current = Staffing { roster: nobody, steps: [], results: trials.measure(plan, nobody) }
-  var trial = trials.compare(plan, [nobody])[0]
-  var best = copy current, best_score = score(trial)
-  while not current.results.whole_day.total.meets(plan.target) {
-    chosen = choose(try_shifts(plan, trials, current.roster), trial) else return best
+  start = Staffing { roster: nobody, steps: [], results: trials.measure(plan, nobody) }
+  staffing = add_shifts(plan, trials, :trial, start, on_step)
+  if staffing.meets(plan) { return staffing }
+
+  // The trial days may have nothing left to gain while the report days, which give the verdict,
+  // still do. Shifts that are chosen on those flatter the report, so they're only kept for a pass.
+  topped_up = add_shifts(plan, trials, :report, staffing, on_step)
+  if topped_up.meets(plan) { topped_up } else { staffing }
+}
+
+// Adds the shift that does best on one set of days, until the target is met. If none helps before
+// that, returns the first roster that reached the best share on those days.
+fn add_shifts(
+  plan: Plan,
+  trials: Trials,
+  day_set: DaySet,
+  start: Staffing,
+  on_step: fn([Step]),
+) -> Staffing {
+  proved require start.is_sound(plan, trials)
+  claim result.is_sound(plan, trials)
+
+  var current = copy start, trial = trials.compare(plan, [start.roster], day_set)[0]
+  var best = copy start, best_score = score(trial)
+  while not current.meets(plan) {
+    chosen = choose(try_shifts(plan, trials, day_set, current.roster), trial) else return best
     trial = chosen.trial
     current.roster[chosen.shift] += 1
     current.results = trials.measure(plan, current.roster)

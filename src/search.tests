@@ -6,8 +6,6 @@ fn staffed(plan: Plan, seed: Int = 1) -> Staffing {
   staff(plan, Trials { seed, days: 10 }, _ => {})
 }
 
-fn Staffing.meets(self, plan: Plan) -> Bool { @results.whole_day.total.meets(plan.target) }
-
 fn candidate(index: Int, minutes: Int, prompt: Int, abandoned: Int) -> Candidate {
   Candidate { shift: index, minutes, trial: tally_of(prompt, abandoned) }
 }

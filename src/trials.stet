@@ -15,6 +15,8 @@ import ./tally { Tally }
 // A confidence range takes two days.
 pub type DayCount = Int where it >= 2, "must be at least 2"
 
+pub type DaySet = trial | report
+
 // Each set has this many days.
 pub data Trials { seed: Int, days: DayCount }
 
@@ -29,14 +31,23 @@ fn Trials.report_day(self, plan: Plan, index: Int) -> List<Call> {
   callers.draw_day(plan, @seed, 2 * index + 1)
 }
 
-// Returns each roster's total over the trial days. A day is drawn once, for all of them.
-pub fn Trials.compare(self, plan: Plan, rosters: [Roster]) -> List<Tally> {
+// Returns each roster's total over one set of days. A day is drawn once, for all of them.
+pub fn Trials.compare(
+  self,
+  plan: Plan,
+  rosters: [Roster],
+  day_set: DaySet = :trial,
+) -> List<Tally> {
   parallel.fold(
     @days,
     parts,
     List.filled(rosters.size, Tally.new()),
     (edit totals, index) => {
-      first_calls = @trial_day(plan, index)
+      first_calls = match day_set {
+        :trial => @trial_day(plan, index)
+        :report => @report_day(plan, index)
+      }
+
       for at, roster in rosters {
         edit total = totals[at]
         day.play(plan, roster, first_calls, (call, ending) => total.count(call, ending, plan))

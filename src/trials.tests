@@ -115,6 +115,7 @@ test "a report counts each call under its topic, and the half hour in which it a
   })
 
   results = trials.measure(two_topics(), roster)
+  expect trials.compare(two_topics(), [roster], :report) == [results.whole_day.total]
   expect results.by_topic.size == 2 and results.by_period.size == 3
   expect_service(results.whole_day, days, _ => true)
   for index, service in results.by_topic {
