@@ -178,3 +178,14 @@ test "a name can't forge a line of the report" {
   plan = morning([Shift { ..shift("08:00-09:30", [0], 1), name: "x\nPASSING" }])
   expect not report_on(plan).contains("\nPASSING")
 }
+
+test "a perfect score may be luck too, and the report says so" {
+  plan = Plan {
+    ..morning([shift("08:00-09:30", [0], 99)]),
+    target: Target { percent: 100, within_seconds: 20 },
+  }
+
+  report = report_on(plan)
+  expect report.starts_with("PASSING: 100.00%")
+  expect report.contains("-100.0%. It includes the target")
+}
