@@ -189,3 +189,28 @@ test "a perfect score may be luck too, and the report says so" {
   expect report.starts_with("PASSING: 100.00%")
   expect report.contains("-100.0%. It includes the target")
 }
+
+test "the warning is given just when the printed range includes the target" (prompt: u8, lost: u8) {
+  plan = morning([])
+  staffing = Staffing {
+    roster: [],
+    steps: [],
+    results: Results {
+      whole_day: four_days_of(tally_of(Int(prompt) + 1, lost)),
+      by_period: [],
+      by_topic: [],
+    },
+  }
+
+  // The ends are read back from the report, in hundredths of a percent.
+  trials = Trials { seed: 1, days: 4 }
+  printed = row(render(plan, trials, staffing), "The 95%")[5].trim_suffix("%.").replace(".", "")
+  [low, high] = printed.split('-').map(end => 10 * (end.to_int() else panic("it's a number")))
+    else panic("a range has two ends")
+  for units in [low - 1, low, low + 1, high - 1, high, high + 1] {
+    if not 0 < units <= 10_000 { continue }
+    target = Target { ..plan.target, percent: Percent.units(units) }
+    report = render(Plan { ..plan, target }, trials, staffing)
+    expect report.contains("It includes the target") == (low <= units <= high)
+  }
+}
