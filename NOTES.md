@@ -29,7 +29,8 @@
 - Each day starts with an empty queue, even if the lines are open around the clock.
 - Hours may run past midnight, and `08:00-08:00` is 24 hours. Hours while the lines are closed count
   toward the roster's total, but a shift with no open hours is refused.
-- The verdict goes by the measured share. If its range includes the target, the report says so.
+- The verdict goes by the measured share. If its printed range includes the target, even at one end,
+  the report says so.
 - Shifts with equal shares are ranked by less waiting, then shorter hours, then the plan's order.
 - A shift that only shortens waits may be added on the way to the target. If the target isn't
   reached, the roster is cut back to the last step that set a new best share in its trial.

@@ -41,7 +41,8 @@ fn summary(plan: Plan, trials: Trials, staffing: Staffing) -> Text {
   var text = ""
   if prompt.share_range() is some(range) {
     text.add("The 95% confidence range is {share_range(range)}.")
-    if range.low < F64(plan.target.percent.units) / 10_000.0 < range.high {
+    printed = outward(range, 100.0)
+    if printed.low <= F64(plan.target.percent.units) / 100.0 <= printed.high {
       text.add(" It includes the target, so other days could go either way.")
     }
 
@@ -150,7 +151,7 @@ fn service_cells(service: Service, target: Target, days: Int) -> Row {
     share(total, 1),
     service.prompt.share_range().map(range => share_range(range)) else no_figure,
     service.wait_seconds.mean().map(mean => "{mean.to_fixed(1)} s") else no_figure,
-    service.wait_seconds.mean_range().map(range => "{outward(range, 1.0)} s") else no_figure,
+    service.wait_seconds.mean_range().map(range => "{ends(outward(range, 1.0))} s") else no_figure,
   ]
 
   if total.calls > 0 and not total.meets(target) { cells.push("low") }
@@ -180,14 +181,16 @@ fn percent_of(part: Int, whole: Int, places: Places, rounding: Round) -> Text {
   "{scaled / scale}.{(scaled % scale).zero_pad(places)}%"
 }
 
-fn share_range(range: Range) -> Text { "{outward(range, 100.0)}%" }
+fn share_range(range: Range) -> Text { "{ends(outward(range, 100.0))}%" }
 
 // Rounds each end outward, so that the printed range holds the whole of the real one.
-fn outward(range: Range, scale: F64) -> Text {
+fn outward(range: Range, scale: F64) -> Range {
   low = (range.low * scale * 10.0).floor() / 10.0
   high = (range.high * scale * 10.0).ceil() / 10.0
-  "{low.to_fixed(1)}-{high.to_fixed(1)}"
+  Range { low, high }
 }
+
+fn ends(range: Range) -> Text { "{range.low.to_fixed(1)}-{range.high.to_fixed(1)}" }
 
 // The first `text_columns` columns are aligned left, and the numbers after them right.
 fn format_table(title: Str, rows: [Row], text_columns: Int) -> Text {
