@@ -1,6 +1,6 @@
 import ./estimate { Range }
 import ./floor { Ending }
-import ./plan { CallBack, Topic }
+import ./plan { Amount, CallBack, Topic }
 import ./samples { plan_of, shift, topic }
 
 fn two_topics() -> Plan {
@@ -211,4 +211,19 @@ test "on simulated days, about 95% of ranges hold the long-run wait and share" {
     expect 94 <= waits.held * 100 / waits.ranges <= 98
     expect 92 <= shares.held * 100 / shares.ranges <= 98
   }
+}
+
+// One topic, with this many agents on duty throughout.
+fn center(calls: [Amount], handling_seconds: F64, patience_seconds: F64, agents: Size) -> Plan {
+  calls_on = topic("t", calls, handling_seconds, patience_seconds)
+  plan_of([calls_on], [shift("08:00-08:00", [0], agents)])
+}
+
+test "five good days in a large center don't rule out a bad one" {
+  large = center([700.0, 780.0], 240.0, 300.0, 112)
+  long_run = Trials { seed: -1, days: 500 }.measure(large, [112]).by_period[1]
+  sample = Trials { seed: 4, days: 5 }.measure(large, [112]).by_period[1]
+  var shares = Coverage {}
+  shares.check(sample.prompt.share_range(), long_run.prompt.mean())
+  expect shares.held == 1
 }
