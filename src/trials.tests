@@ -227,3 +227,29 @@ test "five good days in a large center don't rule out a bad one" {
   shares.check(sample.prompt.share_range(), long_run.prompt.mean())
   expect shares.held == 1
 }
+
+// The larger the center and the longer its calls, the more a half hour goes well or badly as a
+// whole.
+test "each row's range for Prompt holds its long-run share, in centers of every kind" {
+  set_time_limit(120s)
+  plan = each(
+    center([4.0, 6.0, 2.0], 240.0, 90.0, 2),               // small
+    center([500.0, 740.0], 240.0, 300.0, 112),             // large
+    center([70.0, 70.0, 70.0, 60.0], 1200.0, 1e9, 56),     // with long calls
+    center([200.0, 200.0, 200.0, 200.0], 240.0, 1e9, 24),  // overloaded
+  )
+
+  everyone: Roster = [Size(plan.shifts[0].available)]
+  long_run = rows(Trials { seed: -1, days: 3000 }.measure(plan, everyone))
+  for days in [5, 20] {
+    var by_row = List.filled(long_run.size, Coverage {})
+    for seed in 0..100 {
+      for row, service in rows(Trials { seed, days }.measure(plan, everyone)) {
+        by_row[row].check(service.prompt.share_range(), long_run[row].prompt.mean())
+      }
+    }
+
+    // Of 100 true 95% ranges, fewer than 86 hold about once in 7,000 tries.
+    for shares in by_row { expect shares.ranges == 100 and shares.held >= 86 }
+  }
+}
