@@ -68,10 +68,22 @@ pub fn PerCall.mean_range(self) -> Range? {
   Range { low: max(mean - margin, 0.0), high: mean + margin * (1.0 + 2.0 * margin / mean) }
 }
 
-// The range for a share of the calls. It's Wilson's interval, for the number of independent calls
-// that would vary as much as these did. Unlike a margin on each side, it doesn't shrink to nothing
-// when a handful of calls all went well.
-pub fn PerCall.share_range(self) -> Range? {
+// The range for a share of the calls, which come in this many half hours of each day.
+//
+// A half hour can go badly, or well, as a whole, and days that all agree give no sign of how rare
+// that is. So the range leaves room for one more half hour in which no call counted, or all did.
+pub fn PerCall.share_range(self, half_hours: Int = 1) -> Range? {
+  (share, range) = (try @mean(), try @wilson_range())
+  seen = F64(@days * half_hours)
+  Range {
+    low: min(range.low, share * seen / (seen + 1.0)),
+    high: max(range.high, (share * seen + 1.0) / (seen + 1.0)),
+  }
+}
+
+// Wilson's interval, for the number of independent calls that would vary as much as these did.
+// Unlike a margin on each side, it doesn't shrink to nothing when a handful of calls all went well.
+fn PerCall.wilson_range(self) -> Range? {
   (share, variance) = (try @mean(), try @variance())
   spread = share * (1.0 - share)
   independent_calls = if spread > 0.0 and variance * @calls > spread {

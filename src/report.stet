@@ -37,9 +37,10 @@ pub fn render(plan: Plan, trials: Trials, staffing: Staffing) -> Text {
 }
 
 fn summary(plan: Plan, trials: Trials, staffing: Staffing) -> Text {
-  Service { total, prompt, .. } = staffing.results.whole_day
+  whole_day = staffing.results.whole_day
+  total = whole_day.total
   var text = ""
-  if prompt.share_range() is some(range) {
+  if whole_day.prompt_range() is some(range) {
     text.add("The 95% confidence range is {share_range(range)}.")
     printed = outward(range, 100.0)
     if printed.low <= F64(plan.target.percent.units) / 100.0 <= printed.high {
@@ -149,7 +150,7 @@ fn service_cells(service: Service, target: Target, days: Int) -> Row {
   counts = [total.calls, total.answered, total.abandoned, total.still_waiting]
   var cells = counts.map(count => (F64(count) / F64(days)).to_fixed(1)) + [
     share(total, 1),
-    service.prompt.share_range().map(range => share_range(range)) else no_figure,
+    service.prompt_range().map(range => share_range(range)) else no_figure,
     service.wait_seconds.mean().map(mean => "{mean.to_fixed(1)} s") else no_figure,
     service.wait_seconds.mean_range().map(range => "{ends(outward(range, 1.0))} s") else no_figure,
   ]

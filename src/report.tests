@@ -42,9 +42,10 @@ test "a row has daily counts, the share and the wait, with their ranges" {
 }
 
 // Four days that are all alike, so that a row has one day's figures. Its range for Wait then has
-// no width, and its range for Prompt is Wilson's for four days' calls, with t = 3.182.
-fn four_days_of(day: Tally) -> Service {
-  var service = Service {}
+// no width, and its range for Prompt is Wilson's for four days' calls, with t = 3.182. Its low end
+// is at most 4/5 of the share, or 8/9 of it in a row that covers two half hours.
+fn four_days_of(day: Tally, half_hours: Int = 1) -> Service {
+  var service = Service { half_hours }
   for _ in 0..4 {
     service.total.add(day)
     service.prompt.add_day(F64(day.prompt), day.calls)
@@ -84,21 +85,21 @@ test "every figure is printed in its place" {
       Step { shift: 1, total: day },
     ],
     results: Results {
-      whole_day: four_days_of(day),
+      whole_day: four_days_of(day, 2),
       by_period: [
         four_days_of(tally_of(40, 19, late: 5)),
         four_days_of(tally_of(160, 21, late: 8, still_waiting: 3)),
       ],
       by_topic: [
-        four_days_of(tally_of(110, 11, late: 6, still_waiting: 1)),
-        four_days_of(tally_of(90, 29, late: 7, still_waiting: 2)),
+        four_days_of(tally_of(110, 11, late: 6, still_waiting: 1), 2),
+        four_days_of(tally_of(90, 29, late: 7, still_waiting: 2), 2),
       ],
     },
   }
 
   expect render(plan.parse(two_skills), Trials { seed: 7, days: 4 }, staffing) == """
     PASSING: 78.12% of calls were answered within 30 s. The target is 72.5%.
-    The 95% confidence range is 73.7-82.0%.
+    The 95% confidence range is 69.4-82.0%. It includes the target, so other days could go either way.
     In 4 days (seed 7) there were 1,024 calls: 852 answered, 160 abandoned and 12 still waiting.
 
     Roster: 3 agents, 8.5 hours a day
@@ -114,14 +115,14 @@ test "every figure is printed in its place" {
 
     By half hour, on an average day
     Period   Agents  Calls  Answered  Abandoned  Waiting  Prompt   95% range    Wait    95% range
-    09:00       1.0   64.0      45.0       19.0      0.0   62.5%  52.5-71.5%   5.0 s    4.9-5.0 s  low
-    09:30       2.7  192.0     168.0       21.0      3.0   83.3%  78.6-87.2%  30.7 s  30.7-30.8 s
-    All day          256.0     213.0       40.0      3.0   78.1%  73.7-82.0%  24.3 s  24.2-24.3 s
+    09:00       1.0   64.0      45.0       19.0      0.0   62.5%  50.0-71.5%   5.0 s    4.9-5.0 s  low
+    09:30       2.7  192.0     168.0       21.0      3.0   83.3%  66.6-87.2%  30.7 s  30.7-30.8 s
+    All day          256.0     213.0       40.0      3.0   78.1%  69.4-82.0%  24.3 s  24.2-24.3 s
 
     By topic, on an average day
     Topic    Agents  Calls  Answered  Abandoned  Waiting  Prompt   95% range    Wait    95% range
-    billing       2  128.0     116.0       11.0      1.0   85.9%  80.3-90.2%  17.0 s  16.9-17.0 s
-    repairs       3  128.0      97.0       29.0      2.0   70.3%  63.5-76.3%  31.6 s  31.6-31.7 s  low
+    billing       2  128.0     116.0       11.0      1.0   85.9%  76.3-90.2%  17.0 s  16.9-17.0 s
+    repairs       3  128.0      97.0       29.0      2.0   70.3%  62.5-76.3%  31.6 s  31.6-31.7 s  low
 
     Prompt   the share of all calls answered within 30 s, marked "low" if it's under the target
     Wait     the mean time in the queue, including calls that were never answered

@@ -7,7 +7,7 @@ import parallel
 import ./callers { Call }
 import ./clock
 import ./day
-import ./estimate { PerCall }
+import ./estimate { PerCall, Range }
 import ./floor { Floor, Roster }
 import ./plan { Plan }
 import ./tally { Tally }
@@ -59,10 +59,13 @@ pub fn Trials.compare(
 
 // How some of the calls fared over the report days.
 pub data Service {
+  half_hours: Int = 1,  // how much of each day it covers
   total: Tally = Tally.new(),
   prompt: PerCall = PerCall.new(),
   wait_seconds: PerCall = PerCall.new(),
 }
+
+pub fn Service.prompt_range(self) -> Range? { @prompt.share_range(@half_hours) }
 
 fn Service.add_day(edit self, today: Tally) {
   @total.add(today)
@@ -111,10 +114,11 @@ fn Results.add(edit self, other: Results) {
 
 // Plays a roster on the report days.
 pub fn Trials.measure(self, plan: Plan, roster: [Size]) -> Results {
+  all_day = Service { half_hours: plan.periods }
   no_days = Results {
-    whole_day: Service {},
+    whole_day: all_day,
     by_period: List.filled(plan.periods, Service {}),
-    by_topic: List.filled(plan.topics.size, Service {}),
+    by_topic: List.filled(plan.topics.size, all_day),
   }
 
   parallel.fold(

@@ -1,4 +1,3 @@
-import ./estimate { Range }
 import ./floor { Ending }
 import ./plan { Amount, CallBack, Topic }
 import ./samples { plan_of, shift, topic }
@@ -81,7 +80,7 @@ fn is_same_range(actual: Range?, expected: Range?) -> Bool {
   is_near(a.low, b.low, 1e-4) and is_near(a.high, b.high, 1e-4)
 }
 
-fn expect_service(service: Service, days: [Log], belongs: fn(Call) -> Bool) {
+fn expect_service(service: Service, days: [Log], half_hours: Int, belongs: fn(Call) -> Bool) {
   var all = Log(), prompt = PerCall.new(), wait = PerCall.new()
   for whole_day in days {
     log = whole_day.filter(((call, _)) => belongs(call))
@@ -92,7 +91,7 @@ fn expect_service(service: Service, days: [Log], belongs: fn(Call) -> Bool) {
 
   expect_counts(service.total, all)
   expect is_near(service.wait_seconds.mean(), F64(waited_ms(all)) / 1000.0 / F64(all.size), 1e-9)
-  expect is_same_range(service.prompt.share_range(), prompt.share_range())
+  expect is_same_range(service.prompt_range(), prompt.share_range(half_hours))
   expect is_same_range(service.wait_seconds.mean_range(), wait.mean_range())
 }
 
@@ -117,13 +116,13 @@ test "a report counts each call under its topic, and the half hour in which it a
   results = trials.measure(two_topics(), roster)
   expect trials.compare(two_topics(), [roster], :report) == [results.whole_day.total]
   expect results.by_topic.size == 2 and results.by_period.size == 3
-  expect_service(results.whole_day, days, _ => true)
+  expect_service(results.whole_day, days, 3, _ => true)
   for index, service in results.by_topic {
-    expect_service(service, days, call => call.topic == index)
+    expect_service(service, days, 3, call => call.topic == index)
   }
 
   for index, service in results.by_period {
-    expect_service(service, days, call => index * 30 <= call.arrives / 60_000 < index * 30 + 30)
+    expect_service(service, days, 1, call => index * 30 <= call.arrives / 60_000 < index * 30 + 30)
   }
 }
 
@@ -202,7 +201,7 @@ test "on simulated days, about 95% of ranges hold the long-run wait and share" {
     for seed in 0..60 {
       for row, service in rows(Trials { seed, days }.measure(example, everyone)) {
         waits.check(service.wait_seconds.mean_range(), long_run[row].wait_seconds.mean())
-        shares.check(service.prompt.share_range(), long_run[row].prompt.mean())
+        shares.check(service.prompt_range(), long_run[row].prompt.mean())
       }
     }
 
@@ -224,7 +223,7 @@ test "five good days in a large center don't rule out a bad one" {
   long_run = Trials { seed: -1, days: 500 }.measure(large, [112]).by_period[1]
   sample = Trials { seed: 4, days: 5 }.measure(large, [112]).by_period[1]
   var shares = Coverage {}
-  shares.check(sample.prompt.share_range(), long_run.prompt.mean())
+  shares.check(sample.prompt_range(), long_run.prompt.mean())
   expect shares.held == 1
 }
 
@@ -245,7 +244,7 @@ test "each row's range for Prompt holds its long-run share, in centers of every 
     var by_row = List.filled(long_run.size, Coverage {})
     for seed in 0..100 {
       for row, service in rows(Trials { seed, days }.measure(plan, everyone)) {
-        by_row[row].check(service.prompt.share_range(), long_run[row].prompt.mean())
+        by_row[row].check(service.prompt_range(), long_run[row].prompt.mean())
       }
     }
 
