@@ -20,6 +20,9 @@ pub fn play(plan: Plan, roster: [Size], first_calls: [Call], record: fn(Call, En
       and agents.closes == plan.closes()
   } except [record]
 
+  // One floor has all of the day's bookings, so its rule of one call at a time holds for the day.
+  claim Floor.new.calls.size == 1 except [record]
+
   var floor = Floor.new(plan, roster), call_backs = Heap<Call>(), next = 0
   while take_earliest(first_calls, edit next, edit call_backs) is some(call) {
     invariant 0 <= next <= first_calls.size

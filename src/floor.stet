@@ -28,7 +28,8 @@ type Team {
 // A call that an agent has taken.
 data Booking { agent: Agent, start: Int, end: Int }
 
-pub type Floor {
+// It can't be copied, since a copy could book an agent whom the original has booked too.
+pub unique type Floor {
   pub readonly shifts: [Shift],
   pub readonly closes: Int,
   pub readonly roster: [Size],
