@@ -92,6 +92,14 @@ fn Results.add_day(edit self, plan: Plan, roster: [Size], first_calls: [Call]) {
     == old @whole_day.total.abandoned
       + Floor.offer.calls.count(offer => offer.result is some(:abandoned(_)))
 
+  // It's judged prompt or not by its own arrival, and by this plan's target.
+  claim before Tally.count(_, call, ending, judged_by) {
+    last Floor.offer(_, offered) returned ended
+      and offered == call
+      and ended == ending
+      and identical(judged_by, plan)
+  }
+
   var whole_day = Tally.new()
   var by_period = List.filled(plan.periods, Tally.new())
   var by_topic = List.filled(plan.topics.size, Tally.new())
