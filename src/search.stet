@@ -142,6 +142,18 @@ fn add_shifts(
   proved require start.is_sound(plan, trials)
   claim result.is_sound(plan, trials)
 
+  // The choice is made among all the shifts that were tried.
+  claim before choose(candidates, _) {
+    last try_shifts returned tried and identical(candidates, tried)
+  } except [on_step]
+
+  // The next roster is the one that they were tried on, with one more agent on the chosen shift.
+  claim before Trials.measure(_, _, larger) {
+    last try_shifts(_, _, _, roster) returned _
+      and last choose returned some(chosen)
+      and every shift, agents in larger { agents == roster[shift] + Int(shift == chosen.shift) }
+  } except [on_step]
+
   var current = copy start, trial = trials.compare(plan, [start.roster], day_set)[0]
   var best = copy start, best_score = score(trial)
   while not current.meets(plan) {
