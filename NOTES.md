@@ -6,6 +6,14 @@
   don't fail the roster.
 - **Should a long shift have to earn its hours?** The spec gives no costs, so the shift that raises
   the share most is added, whatever its length. Length only breaks ties.
+- **Should a pass have to be clear of luck?** The search stops once the measured share meets the
+  target, and warns if the range includes it. It could go on until the whole range is above the
+  target, which on the example often takes one more agent at `--days 20`.
+- **Should a passing roster lose the agents who only shortened waits?** They stay, since they answer
+  calls that would be left waiting. Taking them off gives a smaller roster with the same share.
+- **Should ranges for Wait allow for a bad day that wasn't seen?** They go by the days played, so
+  they hold too seldom where waits are rare but long, and a row in which nobody waited has none.
+  Assuming one day of very long waits would mend both, but make some ranges five times as wide.
 
 ## Rules that must always hold
 1. Every call ends as answered, abandoned or still waiting, and is counted once.

@@ -1,7 +1,8 @@
 // Plays many seeded days, on all cores.
 //
 // There are two sets of days. Shifts are chosen on the trial days, and the roster is judged on the
-// report days, so that a shift which was only lucky in its trial doesn't flatter the report.
+// report days, so that a shift which was only lucky in its trial doesn't flatter the report. Only
+// a roster that would otherwise fail has further shifts chosen on the report days.
 
 import parallel
 import ./callers { Call }
