@@ -5,6 +5,9 @@ import ./samples
 
 const weekday: [u8] = embed "../examples/weekday.json"
 
+// Plans, each in NAME.json, and the whole report that the owner expects for it, in NAME.txt.
+const cases = embed "cases/"
+
 const small = """
   \{
     "opens": "23:30",
@@ -24,6 +27,18 @@ fn with_tool(scene: fn()) {
   scenarios.run(main, autostart: false, files: files, scene)
 }
 
+fn case_file(name: Str) -> Text {
+  (_, bytes) = cases.first_where(file => file.0 == name) else panic("no such case")
+  bytes.utf8() else panic("a case is text")
+}
+
+fn expect_case(name: Str, options: Str, exit_code: Int) {
+  with_tool(() => {
+    expect run_command("- {options}", input: case_file("{name}.json"))
+      == CommandResult { exit_code, stdout: case_file("{name}.txt") }
+  })
+}
+
 fn refusal(message: Str) -> CommandResult {
   CommandResult { exit_code: 2, stderr: "staffing: {message}\n" }
 }
@@ -41,6 +56,10 @@ test "a roster that misses it is labeled, and exits with 1" with scenarios {
     run = run_command("- --days 5", input: small.replace(`"available": 9`, `"available": 1`))
     expect run.exit_code == 1 and run.stderr == "" and run.stdout.starts_with("FAILING")
   })
+}
+
+test "further shifts that don't lead to a pass aren't reported" with scenarios {
+  expect_case("further_shifts_fail", "--days 5 --seed 6", 1)
 }
 
 test "the seed decides the callers" with scenarios {

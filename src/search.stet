@@ -119,6 +119,11 @@ fn Staffing.meets(self, plan: Plan) -> Bool { @results.whole_day.total.meets(pla
 pub fn staff(plan: Plan, trials: Trials, on_step: fn([Step])) -> Staffing {
   claim result.is_sound(plan, trials)
 
+  // A failing roster is just what was chosen on the trial days.
+  claim result.meets(plan) or any add_shifts(_, _, day_set) returned chosen {
+    day_set == :trial and identical(result, chosen)
+  } except [on_step]
+
   nobody: Roster = List.filled(plan.shifts.size, 0)
   start = Staffing { roster: nobody, steps: [], results: trials.measure(plan, nobody) }
   staffing = add_shifts(plan, trials, :trial, start, on_step)
