@@ -26,7 +26,8 @@ pub fn render(plan: Plan, trials: Trials, staffing: Staffing) -> Text {
   sections = [
     summary(plan, trials, staffing),
     roster_table(plan, staffing.roster),
-    step_table(plan, staffing.steps),
+    step_table("Shifts in the order they were added", plan, staffing.added, 1),
+    step_table("Spare agents taken off", plan, staffing.taken_off, staffing.added.size + 1),
     period_table(plan, trials, staffing),
     topic_table(plan, trials, staffing),
     legend(plan.target),
@@ -90,15 +91,15 @@ fn roster_table(plan: Plan, roster: [Size]) -> Text {
   format_table("Roster: {agents.with_noun("agent", "agents")}, {hours} hours a day", rows, 3)
 }
 
-fn step_table(plan: Plan, steps: [Step]) -> Text {
+fn step_table(title: Str, plan: Plan, steps: [Step], first_number: Int) -> Text {
   if steps.is_empty() { return "" }
   var rows: List<Row> = [["Step", "Shift", "Prompt", "Abandoned"]]
   for index, Step { shift, total } in steps {
     abandoned = percent_of(total.abandoned, total.calls, 1, :half_up)
-    rows.push(["{index + 1}", plan.shifts[shift].name, share(total, 1), abandoned])
+    rows.push(["{first_number + index}", plan.shifts[shift].name, share(total, 1), abandoned])
   }
 
-  format_table("Shifts in the order they were added", rows, 2)
+  format_table(title, rows, 2)
 }
 
 const service_headings: Row = [

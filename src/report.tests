@@ -79,7 +79,7 @@ test "every figure is printed in its place" {
   day = tally_of(200, 40, late: 13, still_waiting: 3)
   staffing = Staffing {
     roster: [0, 2, 1],
-    steps: [
+    added: [
       Step { shift: 1, total: tally_of(1, 4, late: 1) },
       Step { shift: 2, total: tally_of(4, 2, late: 1, still_waiting: 1) },
       Step { shift: 1, total: day },
@@ -131,6 +131,34 @@ test "every figure is printed in its place" {
 
     PASSING: 78.12% of calls were answered within 30 s. The target is 72.5%.\n
     """
+}
+
+test "agents who were taken off are listed after those added, and the step numbers carry on" {
+  staffing = Staffing {
+    roster: [1, 0, 0],
+    added: [
+      Step { shift: 1, total: tally_of(1, 4, late: 1) },
+      Step { shift: 2, total: tally_of(4, 2, late: 2) },
+      Step { shift: 0, total: tally_of(9, 0, late: 1) },
+    ],
+    taken_off: [Step { shift: 2, total: tally_of(7, 1) }, Step { shift: 1, total: tally_of(7, 2) }],
+    results: Results { whole_day: four_days_of(tally_of(7, 2)), by_period: [], by_topic: [] },
+  }
+
+  expect render(plan.parse(two_skills), Trials { seed: 7, days: 4 }, staffing).contains("""
+    Shifts in the order they were added
+    Step  Shift   Prompt  Abandoned
+    1     split    16.6%      66.7%
+    2     late     50.0%      25.0%
+    3     unused   90.0%       0.0%
+
+    Spare agents taken off
+    Step  Shift  Prompt  Abandoned
+    4     late    87.5%      12.5%
+    5     split   77.7%      22.2%
+
+    By half hour
+    """)
 }
 
 test "a roster that meets the target passes, and every period has a row" {
@@ -195,7 +223,7 @@ test "the warning is given just when the printed range includes the target" (pro
   plan = morning([])
   staffing = Staffing {
     roster: [],
-    steps: [],
+    added: [],
     results: Results {
       whole_day: four_days_of(tally_of(Int(prompt) + 1, lost)),
       by_period: [],

@@ -95,20 +95,30 @@ fn try_shifts(plan: Plan, trials: Trials, day_set: DaySet, roster: Roster) -> Li
   })
 }
 
-// A shift that was added, and the report days' total with it.
+// A shift that gained or lost an agent, and the report days' total after that.
 pub data Step { shift: Int, total: Tally }
 
-pub data Staffing { roster: Roster, steps: List<Step>, results: Results }
+pub data Staffing {
+  roster: Roster,
+  added: List<Step>,
+  taken_off: List<Step> = [],  // after all of those were added
+  results: Results,
+}
 
 spec fn is_available(roster: [Size], shifts: [Shift]) -> Bool {
   roster.size == shifts.size
     and every index in 0..shifts.size { roster[index] <= shifts[index].available }
 }
 
-// The roster is one that could be worked, the steps add up to it, and the results are its own.
+spec fn steps_on(shift: Int, steps: [Step]) -> Int { steps.count(step => step.shift == shift) }
+
+// The roster is one that could be worked, it's the shifts that were added less those taken off, and
+// the results are its own.
 spec fn Staffing.is_sound(self, plan: Plan, trials: Trials) -> Bool {
   is_available(@roster, plan.shifts)
-    and every shift, agents in @roster { agents == @steps.count(step => step.shift == shift) }
+    and every shift, agents in @roster {
+      agents == steps_on(shift, @added) - steps_on(shift, @taken_off)
+    }
     and identical(@results, trials.measure(plan, @roster))
 }
 
@@ -125,7 +135,7 @@ pub fn staff(plan: Plan, trials: Trials, on_step: fn([Step])) -> Staffing {
   } except [on_step]
 
   nobody: Roster = List.filled(plan.shifts.size, 0)
-  start = Staffing { roster: nobody, steps: [], results: trials.measure(plan, nobody) }
+  start = Staffing { roster: nobody, added: [], results: trials.measure(plan, nobody) }
   staffing = add_shifts(plan, trials, :trial, start, on_step)
   if staffing.meets(plan) { return staffing }
 
@@ -166,8 +176,8 @@ fn add_shifts(
     trial = chosen.trial
     current.roster[chosen.shift] += 1
     current.results = trials.measure(plan, current.roster)
-    current.steps.push(Step { shift: chosen.shift, total: current.results.whole_day.total })
-    on_step(current.steps)
+    current.added.push(Step { shift: chosen.shift, total: current.results.whole_day.total })
+    on_step(current.added)
     if score(trial) > best_score { (best, best_score) = (current, score(trial)) }
   }
 

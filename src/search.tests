@@ -42,7 +42,7 @@ test "each step is the best in its trial, and the search stops once the target i
   trials = Trials { seed, days: 10 }
   staffing = staffed(plan, seed)
   var roster: Roster = [0, 0, 0]
-  for step in staffing.steps {
+  for step in staffing.added {
     expect not trials.measure(plan, roster).whole_day.total.meets(plan.target)
     shares = List.filled_by(3, index => {
       var larger = copy roster
@@ -70,7 +70,7 @@ test "it works through a backlog that one agent can't dent" {
   backlog = topic("a", [40.0, 100.0, 100.0, 100.0, 100.0], 3000.0, 1e9)
   plan = plan_of([backlog], [shift("08:30-10:30", [0], 999)])
   staffing = staff(plan, Trials { seed: 1, days: 2 }, _ => {})
-  expect staffing.steps[5].total.prompt == 0 and staffing.meets(plan)
+  expect staffing.added[5].total.prompt == 0 and staffing.meets(plan)
 }
 
 test "when nobody knows a topic, it gives up without padding the roster" {
@@ -83,7 +83,7 @@ test "when nobody knows a topic, it gives up without padding the roster" {
   agents = staffing.roster[0]
   totals = Trials { seed: 1, days: 10 }.compare(plan, [[Size(agents - 1)], [agents], [100]])
   expect totals[0].prompt < totals[1].prompt and totals[1].prompt == totals[2].prompt
-  expect not staffing.meets(plan) and staffing.steps.size == agents
+  expect not staffing.meets(plan) and staffing.added.size == agents
 }
 
 test "of two shifts that do the same work, the shorter is added, wherever it's listed" {
@@ -108,13 +108,13 @@ test "shifts that only shortened waits are taken off a roster that fails" {
   var steps_tried = 0
   staffing = staff(plan, trials, steps => { steps_tried = steps.size })
   expect steps_tried == early_agents + 3
-  expect staffing.roster == [Size(early_agents), 0] and staffing.steps.size == early_agents
+  expect staffing.roster == [Size(early_agents), 0] and staffing.added.size == early_agents
   expect staffing.results == trials.measure(plan, staffing.roster) and not staffing.meets(plan)
 }
 
 test "with no shifts, the roster is empty" {
   plan = plan_of([topic("a", [10.0], 180.0, 60.0)], [])
-  expect staffed(plan).steps.is_empty() and not staffed(plan).meets(plan)
+  expect staffed(plan).added.is_empty() and not staffed(plan).meets(plan)
 }
 
 test "a quiet line doesn't fail when one more agent would pass" {
