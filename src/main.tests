@@ -62,6 +62,22 @@ test "further shifts that don't lead to a pass aren't reported" with scenarios {
   expect_case("further_shifts_fail", "--days 5 --seed 6", 1)
 }
 
+test "an agent whom later ones made needless is taken off" with scenarios {
+  expect_case(each("made_needless", "three_to_two", "with_call_backs"), "--days 20", 0)
+}
+
+test "an agent stays if only the report days could do without them" with scenarios {
+  expect_case("lucky", "--days 20", 0)
+}
+
+test "agents who only shortened waits are taken off, but not a topic's last" with scenarios {
+  expect_case("only_shortened_waits", "--days 10 --seed 2", 0)
+}
+
+test "nobody is taken off a failing roster" with scenarios {
+  expect_case("failing", "--days 10 --seed 2", 1)
+}
+
 test "the seed decides the callers" with scenarios {
   with_tool(() => {
     first = run_command("small.json --days 5 --seed 7")

@@ -1,11 +1,11 @@
-// Builds a roster by adding one agent's shift at a time.
+// Builds a roster by adding one agent's shift at a time, and then takes off any spare agents.
 
 import ./floor { Roster }
 import ./plan { Plan, Shift }
 import ./tally { Tally }
 import ./trials { DaySet, Results, Trials }
 
-// One more agent on a shift, and how their trial went.
+// One more agent on a shift, or one fewer, and how their trial went.
 data Candidate { shift: Int, minutes: Int, trial: Tally }
 
 // Shares are compared, and not counts, because hang-ups lead to call-backs and so to more calls.
@@ -124,8 +124,9 @@ spec fn Staffing.is_sound(self, plan: Plan, trials: Trials) -> Bool {
 
 fn Staffing.meets(self, plan: Plan) -> Bool { @results.whole_day.total.meets(plan.target) }
 
-// Adds shifts until the target is met. If it can't be, returns the first roster that reached the
-// best share on the trial days. `on_step` is given the steps so far after each one.
+// Adds shifts until the target is met, and then takes off spare agents. If it can't be met, returns
+// the first roster that reached the best share on the trial days. `on_step` is given the steps so
+// far after each one.
 pub fn staff(plan: Plan, trials: Trials, on_step: fn([Step])) -> Staffing {
   claim result.is_sound(plan, trials)
 
@@ -137,12 +138,12 @@ pub fn staff(plan: Plan, trials: Trials, on_step: fn([Step])) -> Staffing {
   nobody: Roster = List.filled(plan.shifts.size, 0)
   start = Staffing { roster: nobody, added: [], results: trials.measure(plan, nobody) }
   staffing = add_shifts(plan, trials, :trial, start, on_step)
-  if staffing.meets(plan) { return staffing }
+  if staffing.meets(plan) { return take_off_spares(plan, trials, staffing, on_step) }
 
   // The trial days may have nothing left to gain while the report days, which give the verdict,
   // still do. Shifts that are chosen on those flatter the report, so they're only kept for a pass.
   topped_up = add_shifts(plan, trials, :report, staffing, on_step)
-  if topped_up.meets(plan) { topped_up } else { staffing }
+  if topped_up.meets(plan) { take_off_spares(plan, trials, topped_up, on_step) } else { staffing }
 }
 
 // Adds the shift that does best on one set of days, until the target is met. If none helps before
@@ -182,4 +183,66 @@ fn add_shifts(
   }
 
   current
+}
+
+// Takes spare agents off a passing roster, and judges the rest afresh after each one goes.
+fn take_off_spares(plan: Plan, trials: Trials, start: Staffing, on_step: fn([Step])) -> Staffing {
+  var current = copy start
+  while first_spare(plan, trials, current.roster) is some(chosen) {
+    current.roster = without_one(current.roster, chosen.shift)
+    current.results = trials.measure(plan, current.roster)
+    current.taken_off.push(Step { shift: chosen.shift, total: current.results.whole_day.total })
+    on_step(copy current.added + copy current.taken_off)
+  }
+
+  current
+}
+
+// Returns the spare agent who goes first. The report days are only played until one is found.
+fn first_spare(plan: Plan, trials: Trials, roster: Roster) -> Candidate? {
+  for candidate in try_removals(plan, trials, roster).sorted_by(leaving_order) {
+    smaller = without_one(roster, candidate.shift)
+    if trials.measure(plan, smaller).whole_day.total.meets(plan.target) { return candidate }
+  }
+
+  none
+}
+
+// The longest hours go first. Ties go to the better share, then to less waiting, and then to the
+// shift that's listed last.
+fn leaving_order(candidate: Candidate) -> (Int, i128, Int, Int) {
+  (-candidate.minutes, -score(candidate.trial), candidate.trial.waited_ms, -candidate.shift)
+}
+
+// Tries one agent fewer on each shift, and lists those whom their topics and the trial days can do
+// without. A pass on the report days alone could be luck.
+fn try_removals(plan: Plan, trials: Trials, roster: Roster) -> List<Candidate> {
+  before = trials.compare(plan, [roster])[0]
+  var candidates = List<Candidate>()
+  for index, shift in plan.shifts {
+    if roster[index] == 0 { continue }
+    smaller = without_one(roster, index)
+    if shift.topics.any(topic => goes_unserved(plan, smaller, topic)) { continue }
+    trial = trials.compare(plan, [smaller])[0]
+    if trial.meets(plan.target) or not trial.has_lower_share(before) {
+      candidates.push(Candidate { shift: index, minutes: shift.minutes(), trial })
+    }
+  }
+
+  candidates
+}
+
+fn without_one(roster: Roster, shift: Int) -> Roster {
+  var smaller = copy roster
+  smaller[shift] -= 1
+  smaller
+}
+
+// The topic expects calls, and nobody on the roster knows it.
+fn goes_unserved(plan: Plan, roster: Roster, topic: Int) -> Bool {
+  for index, shift in plan.shifts {
+    if roster[index] > 0 and shift.topics.has(topic) { return false }
+  }
+
+  plan.topics[topic].calls.any(expected => expected > 0.0)
 }

@@ -56,6 +56,8 @@ test "each step is the best in its trial, and the search stops once the target i
     expect step.total == trials.measure(plan, roster).whole_day.total
   }
 
+  expect trials.measure(plan, roster).whole_day.total.meets(plan.target)
+  for step in staffing.taken_off { roster[step.shift] -= 1 }
   expect staffing.roster == roster and staffing.meets(plan)
   expect staffing.results == trials.measure(plan, roster)
 }
@@ -160,4 +162,71 @@ test "a roster only fails if no one more agent would make it pass" (seed: Int) {
     larger[index] += 1
     expect not trials.measure(plan, larger).whole_day.total.meets(plan.target)
   }
+}
+
+// Starts from a roster that's given, as if it had been added in the plan's order.
+fn trimmed(plan: Plan, trials: Trials, roster: Roster) -> Staffing {
+  results = trials.measure(plan, roster)
+  var added = List<Step>()
+  for index, agents in roster {
+    added.grow_by(agents, Step { shift: index, total: results.whole_day.total })
+  }
+
+  take_off_spares(plan, trials, Staffing { roster, added, results }, _ => {})
+}
+
+test "longer hours go first, then a better share, less waiting and the shift that's listed last" {
+  (first, second) = each(
+    (candidate(0, 480, 1, 9), candidate(1, 60, 9, 1)),
+    (candidate(0, 60, 6, 4), candidate(1, 60, 3, 3)),
+    (candidate(0, 60, 2, 2), candidate(1, 60, 4, 4)),
+    (candidate(1, 60, 2, 2), candidate(0, 60, 2, 2)),
+  )
+
+  expect leaving_order(first) < leaving_order(second)
+}
+
+test "hours while the lines are closed count toward who goes first" {
+  plan = plan_of(
+    [topic("a", [1.0], 1.0, 60.0)],
+    [shift("08:00-12:00", [0], 1), shift("08:00-08:30", [0], 1)],
+  )
+
+  expect trimmed(plan, Trials { seed: 1, days: 10 }, [1, 1]).roster == [0, 1]
+}
+
+test "a topic keeps its last agent if it expects any calls, even if none came" {
+  (expected, kept) = each((0.0, 0), (1e-30, 1))
+  plan = plan_of(
+    [topic("a", [5.0, 5.0], 1.0, 60.0), topic("b", [0.0, expected], 1.0, 60.0)],
+    [shift("08:00-09:00", [0], 1), shift("08:00-08:30", [1], 2)],
+  )
+
+  expect trimmed(plan, Trials { seed: 1, days: 10 }, [1, 2]).roster == [1, Size(kept)]
+}
+
+test "a topic that nobody knew doesn't keep other agents on" {
+  plan = plan_of(
+    [topic("a", [50.0], 1.0, 60.0), topic("b", [1.0], 1.0, 60.0)],
+    [shift("08:00-08:30", [0], 3)],
+  )
+
+  expect trimmed(plan, Trials { seed: 1, days: 10 }, [3]).roster == [1]
+}
+
+test "trial days on which nobody called keep nobody on" {
+  plan = plan_of([topic("a", [0.3], 1.0, 60.0)], [shift("08:00-08:30", [0], 3)])
+  trials = Trials { seed: 1, days: 2 }
+  expect trials.compare(plan, [[3]])[0].calls == 0
+  expect trimmed(plan, trials, [3]).roster == [1]
+}
+
+const made_needless: [u8] = embed "cases/made_needless.json"
+
+test "agents who are taken off are shown as further steps" {
+  var shown = List<List<Step>>()
+  trials = Trials { seed: 1, days: 20 }
+  staffing = staff(plan.parse(made_needless), trials, steps => shown.push(steps))
+  expect shown.map(steps => steps.size) == [1, 2, 3, 4, 5, 6, 7]
+  expect shown.last() == staffing.added + staffing.taken_off
 }

@@ -72,6 +72,11 @@ pub fn Tally.meets(self, target: Target) -> Bool {
   @calls > 0 and i128(@prompt) * 10_000 >= i128(target.percent.units) * @calls
 }
 
+// This is exact too. It's false if either has no calls.
+pub fn Tally.has_lower_share(self, other: Tally) -> Bool {
+  i128(@prompt) * other.calls < i128(other.prompt) * @calls
+}
+
 // Returns the share of calls that were answered promptly, from 0 to 1, or none if nobody called.
 pub fn Tally.prompt_share(self) -> F64? {
   if @calls == 0 { none } else { F64(@prompt) / F64(@calls) }

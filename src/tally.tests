@@ -33,3 +33,27 @@ test "a near miss is a miss, and so is a day without calls" {
   expect not tally_of(79_999, 20_001).meets(target)
   expect not Tally.new().meets(target) and Tally.new().prompt_share() is none
 }
+
+test "shares are compared exactly, and not counts" {
+  expect tally_of(7, 7).has_lower_share(tally_of(6, 4))
+  expect not tally_of(6, 4).has_lower_share(tally_of(7, 7))
+  expect not tally_of(1, 2).has_lower_share(tally_of(2, 4))
+  expect not Tally.new().has_lower_share(Tally.new())
+
+  // These differ in the 19th decimal place.
+  fewer = Tally {
+    calls: 3_000_000_000,
+    answered: 2_999_999_999,
+    abandoned: 1,
+    prompt: 2_999_999_999,
+  }
+
+  more = Tally {
+    calls: 3_000_000_001,
+    answered: 3_000_000_000,
+    abandoned: 1,
+    prompt: 3_000_000_000,
+  }
+
+  expect fewer.has_lower_share(more)
+}
