@@ -165,14 +165,18 @@ test "a roster only fails if no one more agent would make it pass" (seed: Int) {
 }
 
 // Starts from a roster that's given, as if it had been added in the plan's order.
-fn trimmed(plan: Plan, trials: Trials, roster: Roster) -> Staffing {
+fn staffing_of(plan: Plan, trials: Trials, roster: Roster) -> Staffing {
   results = trials.measure(plan, roster)
   var added = List<Step>()
   for index, agents in roster {
     added.grow_by(agents, Step { shift: index, total: results.whole_day.total })
   }
 
-  take_off_spares(plan, trials, Staffing { roster, added, results }, _ => {})
+  Staffing { roster, added, results }
+}
+
+fn trimmed(plan: Plan, trials: Trials, roster: Roster) -> Staffing {
+  take_off_spares(plan, trials, staffing_of(plan, trials, roster), _ => {})
 }
 
 test "longer hours go first, then a better share, less waiting and the shift that's listed last" {
@@ -229,4 +233,104 @@ test "agents who are taken off are shown as further steps" {
   staffing = staff(plan.parse(made_needless), trials, steps => shown.push(steps))
   expect shown.map(steps => steps.size) == [1, 2, 3, 4, 5, 6, 7]
   expect shown.last() == staffing.added + staffing.taken_off
+}
+
+// A plain model of the ticket's rule. It keeps a list of agents, each as their shift's position.
+fn roster_of(plan: Plan, agents: [Int]) -> Roster {
+  List.filled_by(plan.shifts.size, index => Size(agents.count(agent => agent == index)))
+}
+
+fn model_total(plan: Plan, trials: Trials, agents: [Int], day_set: DaySet) -> Tally {
+  trials.compare(plan, [roster_of(plan, agents)], day_set)[0]
+}
+
+fn model_share(total: Tally) -> F64 { total.prompt_share() else 0.0 }
+
+fn all_but(agents: [Int], at: Int) -> List<Int> { agents[..at] + agents[at + 1..] }
+
+fn model_is_spare(plan: Plan, trials: Trials, agents: [Int], at: Int) -> Bool {
+  others = all_but(agents, at)
+  with_them = model_total(plan, trials, agents, :trial)
+  without_them = model_total(plan, trials, others, :trial)
+  model_total(plan, trials, others, :report).meets(plan.target)
+    and (without_them.meets(plan.target) or model_share(without_them) >= model_share(with_them))
+    and plan.shifts[agents[at]].topics.all(known => {
+      plan.topics[known].calls.all(calls => calls == 0.0)
+        or others.any(other => plan.shifts[other].topics.has(known))
+    })
+}
+
+fn model_taken_off(plan: Plan, trials: Trials, added: [Step]) -> List<Step> {
+  var agents = added.map(step => step.shift), taken_off = List<Step>()
+  if not model_total(plan, trials, agents, :report).meets(plan.target) { return [] }
+  loop {
+    spares =
+      List.filled_by(agents.size, at => at).filter(at => model_is_spare(plan, trials, agents, at))
+    first = spares.max_by(at => {
+      left = model_total(plan, trials, all_but(agents, at), :trial)
+      (plan.shifts[agents[at]].minutes(), model_share(left), -left.waited_ms, agents[at])
+    }) else return taken_off
+
+    gone = agents.remove(first)
+    taken_off.push(Step { shift: gone, total: model_total(plan, trials, agents, :report) })
+  }
+}
+
+// Shifts overlap, and are often as long as each other. A topic may expect no calls, or have a queue
+// that never clears.
+fn drawn_plan(edit rng: random.Rng) -> Plan {
+  topics = ["a", "b", "c"].map(name => {
+    most = [0.0, 2.0, 6.0, 12.0][rng.below(4)]
+    calls: List<Amount> = List.filled_by(2, _ => Amount(most * rng.float()))
+    habit = CallBack { percent: [0, 50][rng.below(2)], after_seconds: 200.0 }
+    Topic { ..topic(name, calls, 400.0, [0.0, 100.0, 1e6][rng.below(3)]), call_back: habit }
+  })
+
+  shifts = List.filled_by(6, _ => {
+    hours = ["08:00-09:00", "08:00-08:40", "08:20-09:00", "08:30-10:00"][rng.below(4)]
+    shift(hours, rng.sample([0, 1, 2], rng.between(1, 2)), Size(rng.below(4)))
+  })
+
+  percent = Percent.units(10_000 - 1000 * rng.below(7))
+  Plan { ..plan_of(topics, shifts), target: Target { percent, within_seconds: 20 } }
+}
+
+fn expect_as_model(plan: Plan, trials: Trials, staffing: Staffing) {
+  expect staffing.taken_off == model_taken_off(plan, trials, staffing.added)
+  added = roster_of(plan, staffing.added.map(step => step.shift))
+  taken_off = roster_of(plan, staffing.taken_off.map(step => step.shift))
+  for index, agents in staffing.roster { expect agents == added[index] - taken_off[index] }
+  expect staffing.results == trials.measure(plan, staffing.roster)
+  expect staffing.meets(plan) == trials.measure(plan, added).whole_day.total.meets(plan.target)
+}
+
+test "on drawn plans, the search takes off the same agents as a plain model" {
+  set_time_limit(120s)
+  var after_trial = 0, after_top_up = 0
+  for seed in 0..1000 {
+    var rng = random.new(seed)
+    (plan, trials) = (drawn_plan(edit rng), Trials { seed, days: 2 })
+    staffing = staff(plan, trials, _ => {})
+    expect_as_model(plan, trials, staffing)
+    if staffing.taken_off.is_empty() { continue }
+    nobody = staffing_of(plan, trials, roster_of(plan, []))
+    if add_shifts(plan, trials, :trial, nobody, _ => {}).meets(plan) {
+      after_trial += 1
+    } else {
+      after_top_up += 1
+    }
+  }
+
+  // Both ways of reaching a pass had spare agents.
+  expect after_trial >= 10 and after_top_up >= 10
+}
+
+// The search seldom leaves several agents to choose among, so this starts with everyone.
+test "an overstaffed roster loses the same agents, in the same order, as in the model" (seed: Int) {
+  var rng = random.new(seed)
+  (plan, trials) = (drawn_plan(edit rng), Trials { seed, days: 2 })
+  everyone: Roster = plan.shifts.map(shift => Size(shift.available))
+  if trials.measure(plan, everyone).whole_day.total.meets(plan.target) {
+    expect_as_model(plan, trials, trimmed(plan, trials, everyone))
+  }
 }
