@@ -124,11 +124,62 @@ spec fn Staffing.is_sound(self, plan: Plan, trials: Trials) -> Bool {
 
 fn Staffing.meets(self, plan: Plan) -> Bool { @results.whole_day.total.meets(plan.target) }
 
+spec fn is_known(plan: Plan, roster: [Size], topic: Int) -> Bool {
+  any index, shift in plan.shifts {
+    index < roster.size and roster[index] > 0 and shift.topics.has(topic)
+  }
+}
+
+spec fn expects_calls(plan: Plan, topic: Int) -> Bool {
+  0 <= topic < plan.topics.size and any expected in plan.topics[topic].calls { expected > 0.0 }
+}
+
+spec fn keeps_topics(plan: Plan, roster: Roster, shift: Int) -> Bool {
+  every topic in plan.shifts[shift].topics {
+    if expects_calls(plan, topic) { is_known(plan, without_one(roster, shift), topic) }
+  }
+}
+
+spec fn holds_on_trial_days(plan: Plan, trials: Trials, roster: Roster, shift: Int) -> Bool {
+  with_them = trial_of(plan, trials, roster)
+  without_them = trial_of(plan, trials, without_one(roster, shift))
+  without_them.meets(plan.target)
+    or without_them.prompt * with_them.calls >= with_them.prompt * without_them.calls
+}
+
+// Someone is on the shift, and their topics and both sets of days could do without them.
+spec fn is_spare(plan: Plan, trials: Trials, roster: Roster, shift: Int) -> Bool {
+  roster[shift] > 0
+    and keeps_topics(plan, roster, shift)
+    and holds_on_trial_days(plan, trials, roster, shift)
+    and trials.measure(plan, without_one(roster, shift)).whole_day.total.meets(plan.target)
+}
+
+spec fn has_no_spare(plan: Plan, trials: Trials, roster: Roster) -> Bool {
+  every shift in 0..plan.shifts.size { not is_spare(plan, trials, roster, shift) }
+}
+
+// Whatever was known by an agent who was taken off is still known, if it expects calls.
+spec fn Staffing.leaves_no_gap(self, plan: Plan) -> Bool {
+  every step in @taken_off {
+    0 <= step.shift < plan.shifts.size and every topic in plan.shifts[step.shift].topics {
+      if expects_calls(plan, topic) { is_known(plan, @roster, topic) }
+    }
+  }
+}
+
 // Adds shifts until the target is met, and then takes off spare agents. If it can't be met, returns
 // the first roster that reached the best share on the trial days. `on_step` is given the steps so
 // far after each one.
 pub fn staff(plan: Plan, trials: Trials, on_step: fn([Step])) -> Staffing {
   claim result.is_sound(plan, trials)
+
+  // A passing roster has no spare agent.
+  claim if result.meets(plan) { has_no_spare(plan, trials, result.roster) }
+
+  // Taking agents off never ends in a failure, or with nobody for one of their topics.
+  claim result.meets(plan) or result.taken_off.is_empty()
+  claim result.leaves_no_gap(plan)
 
   // A failing roster is just what was chosen on the trial days.
   claim result.meets(plan) or any add_shifts(_, _, day_set) returned chosen {
@@ -156,7 +207,7 @@ fn add_shifts(
   on_step: fn([Step]),
 ) -> Staffing {
   proved require start.is_sound(plan, trials)
-  claim result.is_sound(plan, trials)
+  claim result.is_sound(plan, trials) and result.taken_off == start.taken_off
 
   // The choice is made among all the shifts that were tried.
   claim before choose(candidates, _) {
@@ -187,6 +238,11 @@ fn add_shifts(
 
 // Takes spare agents off a passing roster, and judges the rest afresh after each one goes.
 fn take_off_spares(plan: Plan, trials: Trials, start: Staffing, on_step: fn([Step])) -> Staffing {
+  proved require start.is_sound(plan, trials) and start.meets(plan) and start.taken_off.is_empty()
+  claim result.is_sound(plan, trials) and result.added == start.added
+  claim result.meets(plan) and result.leaves_no_gap(plan)
+  claim has_no_spare(plan, trials, result.roster)
+
   var current = copy start
   while first_spare(plan, trials, current.roster) is some(chosen) {
     current.roster = without_one(current.roster, chosen.shift)
@@ -200,6 +256,11 @@ fn take_off_spares(plan: Plan, trials: Trials, start: Staffing, on_step: fn([Ste
 
 // Returns the spare agent who goes first. The report days are only played until one is found.
 fn first_spare(plan: Plan, trials: Trials, roster: Roster) -> Candidate? {
+  claim if result is none { has_no_spare(plan, trials, roster) }
+  claim if result is some(first) {
+    0 <= first.shift < plan.shifts.size and is_spare(plan, trials, roster, first.shift)
+  }
+
   for candidate in try_removals(plan, trials, roster).sorted_by(leaving_order) {
     smaller = without_one(roster, candidate.shift)
     if trials.measure(plan, smaller).whole_day.total.meets(plan.target) { return candidate }
@@ -217,13 +278,28 @@ fn leaving_order(candidate: Candidate) -> (Int, i128, Int, Int) {
 // Tries one agent fewer on each shift, and lists those whom their topics and the trial days can do
 // without. A pass on the report days alone could be luck.
 fn try_removals(plan: Plan, trials: Trials, roster: Roster) -> List<Candidate> {
-  before = trials.compare(plan, [roster])[0]
+  claim every candidate in result {
+    0 <= candidate.shift < plan.shifts.size
+      and roster[candidate.shift] > 0
+      and keeps_topics(plan, roster, candidate.shift)
+      and holds_on_trial_days(plan, trials, roster, candidate.shift)
+  }
+
+  claim every shift in 0..plan.shifts.size {
+    if roster[shift] > 0
+        and keeps_topics(plan, roster, shift)
+        and holds_on_trial_days(plan, trials, roster, shift) {
+      any candidate in result { candidate.shift == shift }
+    }
+  }
+
+  before = trial_of(plan, trials, roster)
   var candidates = List<Candidate>()
   for index, shift in plan.shifts {
     if roster[index] == 0 { continue }
     smaller = without_one(roster, index)
     if shift.topics.any(topic => goes_unserved(plan, smaller, topic)) { continue }
-    trial = trials.compare(plan, [smaller])[0]
+    trial = trial_of(plan, trials, smaller)
     if trial.meets(plan.target) or not trial.has_lower_share(before) {
       candidates.push(Candidate { shift: index, minutes: shift.minutes(), trial })
     }
@@ -232,7 +308,14 @@ fn try_removals(plan: Plan, trials: Trials, roster: Roster) -> List<Candidate> {
   candidates
 }
 
+fn trial_of(plan: Plan, trials: Trials, roster: Roster) -> Tally {
+  trials.compare(plan, [roster], :trial)[0]
+}
+
 fn without_one(roster: Roster, shift: Int) -> Roster {
+  claim result.size == roster.size
+    and every index, agents in result { agents == roster[index] - Int(index == shift) }
+
   var smaller = copy roster
   smaller[shift] -= 1
   smaller
@@ -240,6 +323,14 @@ fn without_one(roster: Roster, shift: Int) -> Roster {
 
 // The topic expects calls, and nobody on the roster knows it.
 fn goes_unserved(plan: Plan, roster: Roster, topic: Int) -> Bool {
+  claim if not result {
+    not expects_calls(plan, topic) or is_known(plan, roster, topic)
+  }
+
+  claim if result {
+    expects_calls(plan, topic) and not is_known(plan, roster, topic)
+  }
+
   for index, shift in plan.shifts {
     if roster[index] > 0 and shift.topics.has(topic) { return false }
   }

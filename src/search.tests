@@ -235,7 +235,7 @@ test "agents who are taken off are shown as further steps" {
   expect shown.last() == staffing.added + staffing.taken_off
 }
 
-// A plain model of the ticket's rule. It keeps a list of agents, each as their shift's position.
+// A plain model of taking off spare agents. It lists the agents, each as their shift's position.
 fn roster_of(plan: Plan, agents: [Int]) -> Roster {
   List.filled_by(plan.shifts.size, index => Size(agents.count(agent => agent == index)))
 }
