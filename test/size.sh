@@ -39,3 +39,23 @@ run "8,000 calls a day and 24 shifts" 4 0
 
 plan 1000000 2 2 1 > plan.json
 run "a million calls a day" 2 1
+
+# Three agents shorten the waits on one topic but never clear its queue, so two of them are spare.
+calls=$(awk 'BEGIN { for (p = 0; p < 48; p++) printf "%s10416", (p ? "," : "") }')
+cat > plan.json <<END
+{
+  "opens": "00:00",
+  "target": { "percent": 20, "within_seconds": 20 },
+  "topics": [
+    { "name": "a", "calls": [$calls], "handling_seconds": 0.8, "patience_seconds": 50000 },
+    { "name": "b", "calls": [$calls], "handling_seconds": 1.2, "patience_seconds": 50000 }
+  ],
+  "shifts": [
+    { "name": "a", "hours": ["00:00-00:00"], "topics": ["a"], "available": 3 },
+    { "name": "b", "hours": ["00:00-00:00"], "topics": ["b"], "available": 9 }
+  ]
+}
+END
+run "a million calls a day, with spare agents" 2 0
+grep -q '^Spare agents taken off' report
+grep -q '^a  *00:00-00:00  *a  *1  *3$' report
