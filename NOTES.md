@@ -7,9 +7,10 @@ None.
 1. Every call ends as answered, abandoned or still waiting, and is counted once.
 2. An agent takes one call at a time.
 3. An agent only takes calls on a topic they know, and only picks up during their shift.
-4. A caller who hangs up counts against the target, however soon they hang up.
-5. A roster that misses the target is labeled as failing, and the search doesn't end on one that one
-   more agent would make pass.
+4. A call that's abandoned, however soon, or is still waiting counts against the target, and against
+   every promise that covers it.
+5. A roster that misses the target or any promise is labeled as failing and exits with 1, and the
+   search doesn't end on one that one more agent would make pass.
 6. Every choice is tested on the same callers, and the same plan and seed give the same report.
 7. The shift that's added is the one that helps most, and no shift gets more agents than it has.
 8. A passing roster has no spare agent.
@@ -17,11 +18,12 @@ None.
    with nobody who knows it.
 10. The printed roster is the shifts that were added less those taken off, and the verdict is that
     roster's own.
+11. The report names every promise and half hour that was missed.
 
 ## Other rules
-- The target is for the whole day. Half hours and topics that fall short are marked, but don't fail
-  the roster.
-- A call that's still waiting at closing counts against the target, and its wait ends there.
+- The target is for the whole day. Half hours and topics that fall short are marked, but only fail
+  the roster if they miss a promise.
+- The wait of a call that's still waiting at closing ends there.
 - A call-back is a new call, counted in the half hour that it arrives. The first call stays abandoned.
 - A call-back takes the same handling time, with fresh patience. One due after closing isn't made.
 - A wait of exactly the target's time is prompt, and a caller whose patience ends just as an agent
@@ -33,16 +35,17 @@ None.
 - Hours may run past midnight, and `08:00-08:00` is 24 hours. Hours while the lines are closed count
   toward the roster's total, but a shift with no open hours is refused.
 - The verdict goes by the measured share, so a narrow pass stands. If its printed range includes the
-  target, even at one end, the report says so.
-- When shifts are added, length only breaks ties. Those with equal shares are ranked by less waiting,
-  then shorter hours, then the plan's order.
-- A shift that only shortens waits may be added on the way to the target. If the target isn't
-  reached, the roster is cut back to the last step that set a new best share in its trial.
+  target, even at one end, the report says so, unless a promise is missed.
+- Without promises, the shift with the best share is added, and length only breaks ties. Those with
+  equal shares are ranked by less waiting, then shorter hours, then the plan's order.
+- A shift that only shortens waits may be added on the way to a pass. If there's no pass, a roster
+  without promises is cut back to the last step that set a new best share in its trial.
 - Spare agents are taken off a passing roster one at a time, and a failing one is left as it is. An
   agent is spare if all of these hold without them, and that's judged afresh after each one goes:
-  - The roster still meets the target on the report's days.
+  - The roster still passes on the report's days.
   - On the trial days, its share either meets the target or is no lower than it was with them. If
-    nobody called on those days, it's no lower.
+    nobody called on those days, it's no lower. With promises, the test is instead that the shortfall
+    on those days is no greater.
   - Each of their topics that expects calls, in any half hour, is still known by someone on the
     roster, whatever that agent's hours.
 - The spare agent with the longest hours goes first, counting any while the lines are closed. Ties go
@@ -59,3 +62,26 @@ None.
 - A run that takes over two seconds shows its steps on standard error, if that's a terminal. That
   includes agents taken off. Their numbers go back if the roster is cut back and tried further on the
   report's days.
+
+With promises:
+- A promise is kept if at least its percent of the calls that it covers count, on the report's days,
+  without rounding. A promise or half hour without calls is kept. A wait of exactly its time counts.
+- Promises' names are compared exactly, as topics' and shifts' are. Two promises may cover the same
+  calls, and each then adds to the shortfall.
+- The shortfall is the exact sum of what the target and each promise, or each of its half hours,
+  lack: their percent of their calls less those that count, and never less than zero.
+- A shift helps if it cuts the shortfall or the waiting. On the trial days, the one with the biggest
+  cut per hour is added, compared exactly. Its hours include any while the lines are closed, but not
+  its breaks. On the report's days, the biggest cut wins. On both, ties go to less waiting, then
+  shorter hours, then the plan's order.
+- A shift that cuts the waiting but adds to the shortfall still helps, and its cut is below zero.
+- If there's no pass, the roster is cut back to the earliest one with the least shortfall on the
+  trial days.
+- Spare agents go in the same order as without promises, so ties go by the share of prompt calls and
+  not by the shortfall.
+- In "Promises kept", a half-hourly promise counts once, and only if no half hour was missed.
+- In the table of promises, a half-hourly one has a row for each half hour missed, in order from
+  opening. If none was, it shows its lowest half hour with calls, by exact shares, and the earliest on
+  a tie. One with no calls at all shows "All day" and dashes.
+- A kept row is "narrow" if its printed range includes the percent promised, even at one end. A row
+  with calls on only one day has no range, so it's never "narrow".
