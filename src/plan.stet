@@ -1,4 +1,5 @@
-// The manager's plan: the calls to expect, the shifts that could be worked and the target.
+// The manager's plan: the calls to expect, the shifts that could be worked, the target and any
+// promises.
 
 import json { Json }
 import ./clock { ClockTime, Hours, Spans }
@@ -17,6 +18,15 @@ type PromptSeconds = Int where 0 <= it <= 24 * 60 * 60
 // The share of all calls that should be answered within so many seconds.
 pub data Target { percent: TargetPercent, within_seconds: PromptSeconds }
 
+// A share of some calls that should be answered, on top of the target.
+pub data Promise {
+  name: Text,
+  percent: TargetPercent,
+  within_seconds: PromptSeconds? = none,  // without it, any answered call counts
+  topic: Int? = none,                     // a position in the plan's topics, or none for them all
+  each_half_hour: Bool = false,
+}
+
 // At 100%, a caller with no patience would redial without end.
 type CallBackPercent = Int where 0 <= it < 100
 
@@ -34,7 +44,22 @@ pub data Topic {
 type AgentCount = Int where it >= 0, "must be 0 or more"
 
 data ShiftEntry { name: Name, hours: List<Hours>, topics: List<Text>, available: AgentCount }
-data PlanFile { opens: ClockTime, target: Target, topics: List<Topic>, shifts: List<ShiftEntry> }
+
+data PromiseEntry {
+  name: Name,
+  percent: TargetPercent,
+  within_seconds: PromptSeconds? = none,
+  topic: Text? = none,
+  each_half_hour: Bool = false,
+}
+
+data PlanFile {
+  opens: ClockTime,
+  target: Target,
+  topics: List<Topic>,
+  shifts: List<ShiftEntry>,
+  promises: List<PromiseEntry> = [],
+}
 
 PlanFile is Json
 
@@ -56,6 +81,7 @@ pub data Plan {
   target: Target,
   topics: List<Topic>,
   shifts: List<Shift>,
+  promises: List<Promise> = [],
 }
 
 // Returns the time at which the lines close.
@@ -74,10 +100,12 @@ pub fn parse(source: [u8]) -> Plan fails Mistake {
   file = json.decode_strict<PlanFile>(source) catch e { fail mistake("{e}") }
   check_distinct("the list of topics", file.topics.map(topic => topic.name))
   check_distinct("the list of shifts", file.shifts.map(shift => shift.name))
+  check_distinct("the list of promises", file.promises.map(promise => promise.name))
   periods = count_periods(file.topics)
   check_volume(file.topics)
   shifts = file.shifts.map(entry => resolve_shift(entry, file, periods))
-  Plan { opens: file.opens, periods, target: file.target, topics: file.topics, shifts }
+  promises = file.promises.map(entry => resolve_promise(entry, file.topics))
+  Plan { opens: file.opens, periods, target: file.target, topics: file.topics, shifts, promises }
 }
 
 fn check_distinct(owner: Str, names: [Text]) {
@@ -116,6 +144,22 @@ fn check_volume(topics: [Topic]) {
   }
 }
 
+fn find_topic(owner: Str, name: Str, topics: [Topic]) -> Int {
+  topics.find_where(topic => topic.name == name)
+    else fail mistake("{owner} has the unknown topic {json.quote(name)}")
+}
+
+fn resolve_promise(entry: PromiseEntry, topics: [Topic]) -> Promise {
+  promise = "promise {json.quote(entry.name)}"
+  Promise {
+    name: entry.name,
+    percent: entry.percent,
+    within_seconds: entry.within_seconds,
+    topic: entry.topic.map(name => find_topic(promise, name, topics)),
+    each_half_hour: entry.each_half_hour,
+  }
+}
+
 fn resolve_shift(entry: ShiftEntry, file: PlanFile, periods: PeriodCount) -> Shift {
   // Its agents know just the topics that the manager named.
   claim if succeeds {
@@ -130,10 +174,7 @@ fn resolve_shift(entry: ShiftEntry, file: PlanFile, periods: PeriodCount) -> Shi
   shift = "shift {json.quote(entry.name)}"
   if entry.topics.is_empty() { fail mistake("{shift} has no topics") }
   check_distinct(shift, entry.topics)
-  topics = entry.topics.map(name => {
-    file.topics.find_where(topic => topic.name == name)
-      else fail mistake("{shift} has the unknown topic {json.quote(name)}")
-  })
+  topics = entry.topics.map(name => find_topic(shift, name, file.topics))
 
   for index, stretch in entry.hours {
     if entry.hours[..index].first_where(other => other.overlaps(stretch)) is some(earlier) {

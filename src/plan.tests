@@ -95,3 +95,51 @@ test "a plan needs a topic" {
     message: "there are no topics",
   }
 }
+
+fn with_promises(promises: Str) -> Text {
+  sample.replace(`"shifts"`, `"promises": [` + promises + `], "shifts"`)
+}
+
+test "promises are read in order, and need only a name and a percent" {
+  plan = parse(with_promises("""
+    \{ "name": "quick", "percent": 62.5, "within_seconds": 0, "topic": "repairs", "each_half_hour": true },
+    \{ "name": "answered", "percent": 100 }
+    """))
+
+  expect plan.promises == [
+    Promise { name: "quick", percent: 62.5, within_seconds: 0, topic: 1, each_half_hour: true },
+    Promise {
+      name: "answered",
+      percent: 100,
+      within_seconds: none,
+      topic: none,
+      each_half_hour: false,
+    },
+  ]
+}
+
+test "an empty list of promises is the same as none" {
+  expect parse(with_promises("")) == parse(sample) and parse(sample).promises.is_empty()
+}
+
+test "a bad promise is refused, with the reason" {
+  (fields, reason) = each(
+    (`"name": "a", "percent": 9, "topic": "sales"`, `promise "a" has the unknown topic "sales"`),
+    (`"name": "a", "percent": 9, "topic": ""`, `promise "a" has the unknown topic ""`),
+    (
+      `"name": "a", "percent": 9}, {"name": "a", "percent": 8`,
+      `the list of promises has "a" twice`,
+    ),
+    (`"name": " ", "percent": 9`, "promises[0].name"),
+    (`"percent": 9`, "promises[0].name"),
+    (`"name": "a"`, "promises[0].percent"),
+    (`"name": "a", "percent": 0`, "promises[0].percent"),
+    (`"name": "a", "percent": 100.01`, "promises[0].percent"),
+    (`"name": "a", "percent": 99.999`, "promises[0].percent"),
+    (`"name": "a", "percent": 9, "within_seconds": -1`, "promises[0].within_seconds"),
+    (`"name": "a", "percent": 9, "within_seconds": 86401`, "promises[0].within_seconds"),
+    (`"name": "a", "percent": 9, "each_halfhour": true`, "Did you mean each_half_hour?"),
+  )
+
+  expect complaint(`"shifts"`, `"promises": [{` + fields + `}], "shifts"`).contains(reason)
+}
