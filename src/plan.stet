@@ -13,7 +13,7 @@ type PositiveAmount = F64 where 0.0 < it <= F64.max_value(), "must be more than 
 
 pub type Percent = Decimal(2)
 type TargetPercent = Percent where 0 < it <= 100, "must be more than 0 and at most 100"
-type PromptSeconds = Int where 0 <= it <= 24 * 60 * 60
+pub type PromptSeconds = Int where 0 <= it <= 24 * 60 * 60
 
 // The share of all calls that should be answered within so many seconds.
 pub data Target { percent: TargetPercent, within_seconds: PromptSeconds }

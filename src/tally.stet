@@ -3,14 +3,14 @@
 import ./callers { Call }
 import ./clock
 import ./floor { Ending }
-import ./plan { Plan, Target }
+import ./plan { Plan, PromptSeconds, Target }
 
 pub type Tally {
   pub readonly calls: Int = 0,
   pub readonly answered: Int = 0,
   pub readonly abandoned: Int = 0,
   pub readonly still_waiting: Int = 0,
-  pub readonly prompt: Int = 0,     // answered within the target's time
+  pub readonly prompt: Int = 0,     // answered within the target's time, or a promise's
   pub readonly waited_ms: Int = 0,  // by all callers, however their calls ended
 }
   // Every call ends in just one way, and only an answered call can be prompt.
@@ -28,12 +28,24 @@ pub fn Tally.count(edit self, call: Call, ending: Ending, plan: Plan) {
       ending is :answered(pickup) and pickup.at <= call.arrives + plan.target.within_seconds * 1000
     )
 
+  @count_within(plan.target.within_seconds, call, ending, plan)
+}
+
+// With no time given, any answered call is prompt.
+pub fn Tally.count_within(
+  edit self,
+  seconds: PromptSeconds?,
+  call: Call,
+  ending: Ending,
+  plan: Plan,
+) {
   @calls += 1
   match ending {
     :answered(pickup) => {
       wait = pickup.at - call.arrives
+      is_late = seconds is some(limit) and wait > limit * clock.ms_per_second
       @answered += 1
-      @prompt += Int(wait <= plan.target.within_seconds * clock.ms_per_second)
+      @prompt += Int(not is_late)
       @waited_ms += wait
     }
     :abandoned(at) => {

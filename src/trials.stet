@@ -11,6 +11,7 @@ import ./day
 import ./estimate { PerCall, Range }
 import ./floor { Floor, Roster }
 import ./plan { Plan }
+import ./promises { PromiseTallies }
 import ./tally { Tally }
 
 // A confidence range takes two days.
@@ -81,7 +82,12 @@ fn Service.add(edit self, other: Service) {
 }
 
 // A call belongs to the period in which it arrived.
-pub data Results { whole_day: Service, by_period: List<Service>, by_topic: List<Service> }
+pub data Results {
+  whole_day: Service,
+  by_period: List<Service>,
+  by_topic: List<Service>,
+  by_promise: List<List<Service>> = [],  // each promise's half hours, or else its whole day
+}
 
 fn Results.add_day(edit self, plan: Plan, roster: [Size], first_calls: [Call]) {
   // Each call that's settled is counted once, by how it ended.
@@ -104,30 +110,44 @@ fn Results.add_day(edit self, plan: Plan, roster: [Size], first_calls: [Call]) {
   var whole_day = Tally.new()
   var by_period = List.filled(plan.periods, Tally.new())
   var by_topic = List.filled(plan.topics.size, Tally.new())
+  var promised = PromiseTallies.new(plan)
   day.play(plan, roster, first_calls, (call, ending) => {
     whole_day.count(call, ending, plan)
     by_period[call.arrives / clock.ms_per_period].count(call, ending, plan)
     by_topic[call.topic].count(call, ending, plan)
+    promised.count(call, ending, plan)
   })
 
   @whole_day.add_day(whole_day)
   for period, today in by_period { @by_period[period].add_day(today) }
   for topic, today in by_topic { @by_topic[topic].add_day(today) }
+  for promise, tallies in promised.by_promise {
+    for part, today in tallies { @by_promise[promise][part].add_day(today) }
+  }
 }
 
 fn Results.add(edit self, other: Results) {
   @whole_day.add(other.whole_day)
   for period, service in other.by_period { @by_period[period].add(service) }
   for topic, service in other.by_topic { @by_topic[topic].add(service) }
+  for promise, services in other.by_promise {
+    for part, service in services { @by_promise[promise][part].add(service) }
+  }
 }
 
 // Plays a roster on the report days.
 pub fn Trials.measure(self, plan: Plan, roster: [Size]) -> Results {
   all_day = Service { half_hours: plan.periods }
+  half_hours = List.filled(plan.periods, Service {})
   no_days = Results {
     whole_day: all_day,
-    by_period: List.filled(plan.periods, Service {}),
+    by_period: half_hours,
     by_topic: List.filled(plan.topics.size, all_day),
+    by_promise: plan.promises.map(promise => if promise.each_half_hour {
+      half_hours
+    } else {
+      [all_day]
+    }),
   }
 
   parallel.fold(

@@ -1,5 +1,5 @@
 import ./floor { Ending }
-import ./plan { Amount, CallBack, Topic }
+import ./plan { Amount, CallBack, Promise, Topic }
 import ./samples { plan_of, shift, topic }
 
 fn two_topics() -> Plan {
@@ -123,6 +123,54 @@ test "a report counts each call under its topic, and the half hour in which it a
 
   for index, service in results.by_period {
     expect_service(service, days, 1, call => index * 30 <= call.arrives / 60_000 < index * 30 + 30)
+  }
+}
+
+fn with_promises() -> Plan {
+  promises: List<Promise> = [
+    Promise { name: "answered", percent: 85 },
+    Promise { name: "at once", percent: 50.01, within_seconds: 0, topic: 0 },
+    Promise { name: "steady", percent: 62.5, within_seconds: 45, each_half_hour: true },
+    Promise { name: "repairs answered", percent: 70, topic: 1, each_half_hour: true },
+  ]
+
+  Plan { ..two_topics(), promises }
+}
+
+// The calls in one of a promise's half hours, or in its whole day.
+fn covered(log: Log, promise: Promise, part: Int) -> Log {
+  log.filter(((call, _)) => {
+    (promise.topic is none or promise.topic == call.topic)
+      and (not promise.each_half_hour or part * 30 <= call.arrives / 60_000 < part * 30 + 30)
+  })
+}
+
+fn calls_that_count(log: Log, promise: Promise) -> Int {
+  log.count(((call, ending)) => match (ending, promise.within_seconds) {
+    (:answered(pickup), some(seconds)) => pickup.at <= call.arrives + seconds * 1000
+    (:answered(_), none) => true
+    else => false
+  })
+}
+
+test "a report counts each call under every promise that covers it" {
+  (plan, trials) = (with_promises(), Trials { seed: 3, days: each(2, 70) })
+  roster: Roster = each([0, 0], [2, 0], [1, 2])
+  days = List.filled_by(trials.days, index => played(plan, roster, trials.report_day(plan, index)))
+  results = trials.measure(plan, roster)
+  expect Results { ..results, by_promise: [] } == trials.measure(two_topics(), roster)
+  expect results.by_promise.map(services => services.size) == [1, 1, 3, 3]
+  for index, promise in plan.promises {
+    for part, service in results.by_promise[index] {
+      logs = days.map(log => covered(log, promise, part))
+      expect service.total.calls == logs.sum(log => log.size)
+      expect service.total.prompt == logs.sum(log => calls_that_count(log, promise))
+
+      var share = PerCall.new()
+      for log in logs { share.add_day(F64(calls_that_count(log, promise)), log.size) }
+      half_hours = if promise.each_half_hour { 1 } else { 3 }
+      expect is_same_range(service.prompt_range(), share.share_range(half_hours))
+    }
   }
 }
 
