@@ -91,6 +91,10 @@ pub fn Plan.closes(self) -> Int {
   @periods * clock.ms_per_period
 }
 
+pub fn Plan.period_start(self, period: Int) -> ClockTime {
+  @opens.plus_minutes(period * clock.minutes_per_period)
+}
+
 // Says what's wrong with a plan, for the person who wrote it.
 pub data Mistake { message: Text }
 

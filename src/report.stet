@@ -3,7 +3,7 @@
 import unicode { Align }
 import ./clock
 import ./estimate { Range }
-import ./plan { Plan, Target }
+import ./plan { Percent, Plan, Promise, Target }
 import ./search { Staffing, Step }
 import ./tally { Tally }
 import ./trials { Service, Trials }
@@ -22,9 +22,10 @@ pub fn render(plan: Plan, trials: Trials, staffing: Staffing) -> Text {
   label = if total.meets(plan.target) { "PASSING" } else { "FAILING" }
   verdict = "{label}: {share(total, 2)} of calls were answered within "
     + "{plan.target.within_seconds} s. "
-    + "The target is {plan.target.percent.text().without_trailing_zeros()}%.\n"
+    + "The target is {percent_text(plan.target.percent)}.\n"
   sections = [
     summary(plan, trials, staffing),
+    promise_table(plan, staffing.results.by_promise),
     roster_table(plan, staffing.roster),
     step_table("Shifts in the order they were added", plan, staffing.added, 1),
     step_table("Spare agents taken off", plan, staffing.taken_off, staffing.added.size + 1),
@@ -43,8 +44,7 @@ fn summary(plan: Plan, trials: Trials, staffing: Staffing) -> Text {
   var text = ""
   if whole_day.prompt_range() is some(range) {
     text.add("The 95% confidence range is {share_range(range)}.")
-    printed = outward(range, 100.0)
-    if printed.low <= F64(plan.target.percent.units) / 100.0 <= printed.high {
+    if printed_range_includes(range, plan.target.percent) {
       text.add(" It includes the target, so other days could go either way.")
     }
 
@@ -68,6 +68,55 @@ fn obstacle(plan: Plan, roster: [Size]) -> Text {
   }
 
   "There are no more agents to add.\n"
+}
+
+fn promise_table(plan: Plan, by_promise: [List<Service>]) -> Text {
+  if plan.promises.is_empty() { return "" }
+  var rows: List<Row> = [["Promise", "Period", "Promised", "Reached", "95% range"]]
+  for index, promise in plan.promises {
+    parts = by_promise[index]
+    shown = parts_to_show(promise, parts)
+    if shown.is_empty() { rows.push(promise_row(promise, "All day", Service {})) }
+    for part in shown {
+      period = if promise.each_half_hour { "{plan.period_start(part)}" } else { "All day" }
+      rows.push(promise_row(promise, period, parts[part]))
+    }
+  }
+
+  format_table("Promises", rows, 2)
+}
+
+// Lists the positions of the parts that were missed, or else of the earliest with the lowest share.
+// It's empty if the promise covered no calls.
+fn parts_to_show(promise: Promise, parts: [Service]) -> List<Int> {
+  var missed = List<Int>(), lowest: Int? = none
+  for part, Service { total, .. } in parts {
+    if total.calls == 0 { continue }
+    if not total.keeps(promise) { missed.push(part) }
+    if lowest is some(other) and not total.has_lower_share(parts[other].total) { continue }
+    lowest = part
+  }
+
+  if missed.is_empty() and lowest is some(part) { [part] } else { missed }
+}
+
+fn promise_row(promise: Promise, period: Str, service: Service) -> Row {
+  var cells: Row = [
+    promise.name,
+    period,
+    percent_text(promise.percent),
+    share(service.total, 2),
+    prompt_range_cell(service),
+  ]
+
+  if not service.total.keeps(promise) {
+    cells.push("missed")
+  } else if service.prompt_range() is some(range)
+      and printed_range_includes(range, promise.percent) {
+    cells.push("narrow")
+  }
+
+  cells
 }
 
 fn roster_table(plan: Plan, roster: [Size]) -> Text {
@@ -109,7 +158,7 @@ const service_headings: Row = [
 fn period_table(plan: Plan, trials: Trials, staffing: Staffing) -> Text {
   var rows: List<Row> = [["Period", "Agents"] + service_headings]
   for period, service in staffing.results.by_period {
-    start = plan.opens.plus_minutes(period * clock.minutes_per_period)
+    start = plan.period_start(period)
     agents = agents_on_duty(plan, staffing.roster, period).to_fixed(1)
     rows.push(["{start}", agents] + service_cells(service, plan.target, trials.days))
   }
@@ -151,13 +200,17 @@ fn service_cells(service: Service, target: Target, days: Int) -> Row {
   counts = [total.calls, total.answered, total.abandoned, total.still_waiting]
   var cells = counts.map(count => (F64(count) / F64(days)).to_fixed(1)) + [
     share(total, 1),
-    service.prompt_range().map(range => share_range(range)) else no_figure,
+    prompt_range_cell(service),
     service.wait_seconds.mean().map(mean => "{mean.to_fixed(1)} s") else no_figure,
     service.wait_seconds.mean_range().map(range => "{ends(outward(range, 1.0))} s") else no_figure,
   ]
 
   if total.calls > 0 and not total.meets(target) { cells.push("low") }
   cells
+}
+
+fn prompt_range_cell(service: Service) -> Text {
+  service.prompt_range().map(range => share_range(range)) else no_figure
 }
 
 fn legend(target: Target) -> Text {
@@ -183,7 +236,14 @@ fn percent_of(part: Int, whole: Int, places: Places, rounding: Round) -> Text {
   "{scaled / scale}.{(scaled % scale).zero_pad(places)}%"
 }
 
+fn percent_text(percent: Percent) -> Text { "{percent.text().without_trailing_zeros()}%" }
+
 fn share_range(range: Range) -> Text { "{ends(outward(range, 100.0))}%" }
+
+fn printed_range_includes(range: Range, percent: Percent) -> Bool {
+  printed = outward(range, 100.0)
+  printed.low <= F64(percent.units) / 100.0 <= printed.high
+}
 
 // Rounds each end outward, so that the printed range holds the whole of the real one.
 fn outward(range: Range, scale: F64) -> Range {

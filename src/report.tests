@@ -1,4 +1,4 @@
-import ./plan { Percent, Shift }
+import ./plan { Shift }
 import ./samples { plan_of, shift, tally_of, topic }
 import ./trials { Results }
 
@@ -242,4 +242,71 @@ test "the warning is given just when the printed range includes the target" (pro
     report = render(Plan { ..plan, target }, trials, staffing)
     expect report.contains("It includes the target") == (low <= units <= high)
   }
+}
+
+const steady = Promise { name: "steady", percent: 62.5, each_half_hour: true }
+
+// Each half hour is given as a day's calls that count, and those that don't.
+fn half_hours_of(counts: [(Int, Int)]) -> List<Service> {
+  counts.map(((prompt, lost)) => four_days_of(tally_of(prompt, lost)))
+}
+
+test "promises are listed in the plan's order, with each half hour missed, or else the lowest" {
+  promises: List<Promise> = [
+    steady,
+    Promise { name: "answered", percent: 70 },
+    Promise { ..steady, name: "modest", percent: 10 },
+    Promise { name: "bold", percent: 78.13 },
+    Promise { ..steady, name: "quiet" },
+    Promise { name: "silent", percent: 100 },
+  ]
+
+  night = Plan { ..morning([]), opens: clock.ClockTime { minute: 23 * 60 }, promises }
+  half_hours = half_hours_of([(39, 25), (40, 24), (32, 32)])
+  all_day = four_days_of(tally_of(200, 56), 2)
+  no_calls = half_hours_of([(0, 0), (0, 0), (0, 0)])
+  by_promise: List<List<Service>> = [
+    half_hours,
+    [all_day],
+    half_hours,
+    [all_day],
+    no_calls,
+    [Service {}],
+  ]
+  expect promise_table(night, by_promise) == """
+    Promises
+    Promise   Period   Promised  Reached   95% range
+    steady    23:00       62.5%   60.93%  48.7-70.1%  missed
+    steady    00:00       62.5%   50.00%  40.0-60.0%  missed
+    answered  All day       70%   78.12%  69.4-82.0%  narrow
+    modest    00:00         10%   50.00%  40.0-60.0%
+    bold      All day    78.13%   78.12%  69.4-82.0%  missed
+    quiet     All day     62.5%        -           -
+    silent    All day      100%        -           -\n
+    """
+}
+
+test "the lowest half hour has calls, goes by exact shares, and is the earliest on a tie" {
+  expect parts_to_show(steady, half_hours_of([(0, 0), (9, 0), (4, 0)])) == [1]
+  expect parts_to_show(steady, half_hours_of([(9, 1), (6, 2), (0, 0), (3, 1)])) == [1]
+  expect parts_to_show(steady, half_hours_of([(1000, 1), (999, 1)])) == [1]
+}
+
+test "a kept row is narrow just when its printed range includes the promise" {
+  // The range is 69.44 to 81.9%, so its low end is printed as 69.4.
+  service = four_days_of(tally_of(200, 56), 2)
+  expect promise_row(Promise { ..steady, percent: 69.4 }, "", service).last() == "narrow"
+  expect promise_row(Promise { ..steady, percent: 69.39 }, "", service).last() == "69.4-82.0%"
+}
+
+test "a row with calls on just one day has no range, but can still be missed" {
+  (prompt, cells) = each((5, "62.50% -"), (4, "50.00% - missed"))
+  var service = Service { total: tally_of(prompt, 8 - prompt) }
+  service.prompt.add_day(F64(prompt), 8)
+  expect promise_row(steady, "", service)[3..].join(" ") == cells
+}
+
+test "a promise's name can't forge a line of the report" {
+  plan = Plan { ..morning([]), promises: [Promise { ..steady, name: "x\nPASSING" }] }
+  expect not report_on(plan).contains("\nPASSING")
 }

@@ -3,7 +3,7 @@
 import ./callers { Call }
 import ./clock
 import ./floor { Ending }
-import ./plan { Plan, PromptSeconds, Target }
+import ./plan { Plan, Promise, PromptSeconds, Target }
 
 pub type Tally {
   pub readonly calls: Int = 0,
@@ -82,6 +82,11 @@ pub fn Tally.meets(self, target: Target) -> Bool {
   }
 
   @calls > 0 and i128(@prompt) * 10_000 >= i128(target.percent.units) * @calls
+}
+
+// Unlike the target, a promise is kept if nobody called.
+pub fn Tally.keeps(self, promise: Promise) -> Bool {
+  i128(@prompt) * 10_000 >= i128(promise.percent.units) * @calls
 }
 
 // This is exact too. It's false if either has no calls.

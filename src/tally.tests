@@ -34,6 +34,12 @@ test "a near miss is a miss, and so is a day without calls" {
   expect not Tally.new().meets(target) and Tally.new().prompt_share() is none
 }
 
+test "a promise is kept without rounding, or if it has no calls" {
+  promise = Promise { name: "p", percent: 62.5 }
+  expect tally_of(5, 3).keeps(promise) and not tally_of(62_499, 37_501).keeps(promise)
+  expect Tally.new().keeps(promise)
+}
+
 test "shares are compared exactly, and not counts" {
   expect tally_of(7, 7).has_lower_share(tally_of(6, 4))
   expect not tally_of(6, 4).has_lower_share(tally_of(7, 7))
