@@ -10,7 +10,7 @@ import ./search { Step }
 import ./trials { DayCount, Trials }
 
 // Simulates a call center, and adds shifts until enough calls are answered promptly.
-// Exits with 0 if the roster meets the target, and with 1 if it's failing.
+// Exits with 0 if the roster meets the target and any promises, and with 1 if it's failing.
 data Options {
   plan: cli.FileOrDash,  // a JSON file of topics, shifts and the target, or - for standard input
   days: DayCount = 100,  // how many days each roster is tested on
@@ -75,8 +75,7 @@ fn main() -> u8 {
   trials = Trials { seed: options.seed, days: options.days }
   started = Clock.monotonic()
   staffing = search.staff(given, trials, steps => show_progress(steps, Clock.monotonic() - started))
-  total = staffing.results.whole_day.total
-  if total.calls == 0 {
+  if staffing.results.whole_day.total.calls == 0 {
     return stop(:bad_input, "nobody called in {trials.days} days, so try a larger --days")
   }
 
@@ -84,5 +83,5 @@ fn main() -> u8 {
     return stop(:lost_output, "the report is incomplete: {e.reason}")
   }
 
-  if total.meets(given.target) { Exit.passing.code } else { Exit.failing.code }
+  if staffing.results.meets(given) { Exit.passing.code } else { Exit.failing.code }
 }

@@ -78,6 +78,30 @@ test "nobody is taken off a failing roster" with scenarios {
   expect_case("failing", "--days 10 --seed 2", 1)
 }
 
+test "a roster that keeps its promises but misses the target fails" with scenarios {
+  expect_case("promises_kept_target_missed", "--days 20", 1)
+}
+
+test "a roster that meets the target but misses a promise exits with 1" with scenarios {
+  promises = `"promises": [{"name": "all", "percent": 100}], "shifts"`
+  input = small.replace(`"available": 9`, `"available": 3`).replace(`"shifts"`, promises)
+  with_tool(() => {
+    run = run_command("- --days 20", input: input)
+    expect run.exit_code == 1 and run.stdout.starts_with("FAILING: 9")
+  })
+}
+
+test "an empty list of promises changes nothing" with scenarios {
+  expect_case("promises_empty", "--days 20", 0)
+}
+
+test "a promise on an unknown topic is bad input" with scenarios {
+  with_tool(() => {
+    expect run_command("-", input: case_file("promise_unknown_topic.json"))
+      == refusal(`-: promise "quick sales" has the unknown topic "refunds"`)
+  })
+}
+
 test "the seed decides the callers" with scenarios {
   with_tool(() => {
     first = run_command("small.json --days 5 --seed 7")

@@ -6,7 +6,7 @@ import ./estimate { Range }
 import ./plan { Percent, Plan, Promise, Target }
 import ./search { Staffing, Step }
 import ./tally { Tally }
-import ./trials { Service, Trials }
+import ./trials { Results, Service, Trials }
 
 type Row = List<Text>
 
@@ -14,15 +14,16 @@ type Row = List<Text>
 const no_figure = "-"
 
 pub fn render(plan: Plan, trials: Trials, staffing: Staffing) -> Text {
-  // The report opens with PASSING just when the roster meets the target, and else with FAILING.
-  claim result.starts_with("PASSING") == staffing.results.whole_day.total.meets(plan.target)
-  claim result.starts_with("FAILING") == not staffing.results.whole_day.total.meets(plan.target)
+  // The report opens with PASSING just when the roster meets the target and keeps every promise,
+  // and else with FAILING.
+  claim result.starts_with("PASSING") == staffing.results.meets(plan)
+  claim result.starts_with("FAILING") == not staffing.results.meets(plan)
 
   total = staffing.results.whole_day.total
-  label = if total.meets(plan.target) { "PASSING" } else { "FAILING" }
+  label = if staffing.results.meets(plan) { "PASSING" } else { "FAILING" }
   verdict = "{label}: {share(total, 2)} of calls were answered within "
     + "{plan.target.within_seconds} s. "
-    + "The target is {percent_text(plan.target.percent)}.\n"
+    + "The target is {percent_text(plan.target.percent)}.{kept_count(plan, staffing.results)}\n"
   sections = [
     summary(plan, trials, staffing),
     promise_table(plan, staffing.results.by_promise),
@@ -38,20 +39,26 @@ pub fn render(plan: Plan, trials: Trials, staffing: Staffing) -> Text {
   verdict + sections.filter(section => not section.is_empty()).join("\n")
 }
 
+fn kept_count(plan: Plan, results: Results) -> Text {
+  if plan.promises.is_empty() { return "" }
+  " Promises kept: {results.promises_kept(plan)} of {plan.promises.size}."
+}
+
 fn summary(plan: Plan, trials: Trials, staffing: Staffing) -> Text {
   whole_day = staffing.results.whole_day
   total = whole_day.total
   var text = ""
   if whole_day.prompt_range() is some(range) {
     text.add("The 95% confidence range is {share_range(range)}.")
-    if printed_range_includes(range, plan.target.percent) {
+    keeps_promises = staffing.results.promises_kept(plan) == plan.promises.size
+    if keeps_promises and printed_range_includes(range, plan.target.percent) {
       text.add(" It includes the target, so other days could go either way.")
     }
 
     text.add("\n")
   }
 
-  if not total.meets(plan.target) { text.add(obstacle(plan, staffing.roster)) }
+  if not staffing.results.meets(plan) { text.add(obstacle(plan, staffing.roster)) }
   text
     + "In {trials.days.with_commas()} days (seed {trials.seed}) there were "
     + "{total.calls.with_commas()} calls: {total.answered.with_commas()} answered, "
@@ -63,7 +70,8 @@ fn summary(plan: Plan, trials: Trials, staffing: Staffing) -> Text {
 fn obstacle(plan: Plan, roster: [Size]) -> Text {
   for index, shift in plan.shifts {
     if roster[index] < shift.available {
-      return "Adding more of the available shifts didn't raise the share.\n"
+      gain = if plan.promises.is_empty() { "raise the share" } else { "lead to a pass" }
+      return "Adding more of the available shifts didn't {gain}.\n"
     }
   }
 

@@ -310,3 +310,34 @@ test "a promise's name can't forge a line of the report" {
   plan = Plan { ..morning([]), promises: [Promise { ..steady, name: "x\nPASSING" }] }
   expect not report_on(plan).contains("\nPASSING")
 }
+
+// A report on a roster that has agents left, and whose promises cover all of the day's calls.
+fn report_with(target: Percent, promised: [Percent]) -> Text {
+  plan = Plan {
+    ..morning([shift("08:00-09:30", [0], 9)]),
+    target: Target { percent: target, within_seconds: 20 },
+    promises: promised.map(percent => Promise { name: "p", percent }),
+  }
+
+  whole_day = four_days_of(tally_of(200, 56), 2)
+  by_promise = List.filled(promised.size, List.filled(1, whole_day))
+  results = Results { whole_day, by_period: [], by_topic: [], by_promise }
+  render(plan, Trials { seed: 1, days: 4 }, Staffing { roster: [1], added: [], results })
+}
+
+test "a pass needs the target and every promise" {
+  (target, promised, label, kept) = each(
+    (75, 78, "PASSING", 2),
+    (75, 79, "FAILING", 1),
+    (80, 78, "FAILING", 2),
+    (80, 79, "FAILING", 1),
+  )
+  report = report_with(Percent.units(target * 100), [10, Percent.units(promised * 100)])
+  verdict = "{label}: 78.12% of calls were answered within 20 s. The target is {target}%. "
+    + "Promises kept: {kept} of 2."
+  expect report.lines().first() == verdict and report.lines().last() == verdict
+  expect report.contains("didn't lead to a pass") == (label == "FAILING")
+
+  // The range includes both targets.
+  expect report.contains("either way") == (kept == 2)
+}

@@ -122,7 +122,7 @@ spec fn Staffing.is_sound(self, plan: Plan, trials: Trials) -> Bool {
     and identical(@results, trials.measure(plan, @roster))
 }
 
-fn Staffing.meets(self, plan: Plan) -> Bool { @results.whole_day.total.meets(plan.target) }
+fn Staffing.meets(self, plan: Plan) -> Bool { @results.meets(plan) }
 
 spec fn is_known(plan: Plan, roster: [Size], topic: Int) -> Bool {
   any index, shift in plan.shifts {
@@ -152,7 +152,7 @@ spec fn is_spare(plan: Plan, trials: Trials, roster: Roster, shift: Int) -> Bool
   roster[shift] > 0
     and keeps_topics(plan, roster, shift)
     and holds_on_trial_days(plan, trials, roster, shift)
-    and trials.measure(plan, without_one(roster, shift)).whole_day.total.meets(plan.target)
+    and trials.measure(plan, without_one(roster, shift)).meets(plan)
 }
 
 spec fn has_no_spare(plan: Plan, trials: Trials, roster: Roster) -> Bool {
@@ -263,7 +263,7 @@ fn first_spare(plan: Plan, trials: Trials, roster: Roster) -> Candidate? {
 
   for candidate in try_removals(plan, trials, roster).sorted_by(leaving_order) {
     smaller = without_one(roster, candidate.shift)
-    if trials.measure(plan, smaller).whole_day.total.meets(plan.target) { return candidate }
+    if trials.measure(plan, smaller).meets(plan) { return candidate }
   }
 
   none

@@ -89,6 +89,20 @@ pub data Results {
   by_promise: List<List<Service>> = [],  // each promise's half hours, or else its whole day
 }
 
+pub fn Results.promises_kept(self, plan: Plan) -> Int {
+  var kept = 0
+  for index, promise in plan.promises {
+    if @by_promise[index].all(part => part.total.keeps(promise)) { kept += 1 }
+  }
+
+  kept
+}
+
+// A pass needs the target and every promise.
+pub fn Results.meets(self, plan: Plan) -> Bool {
+  @whole_day.total.meets(plan.target) and @promises_kept(plan) == plan.promises.size
+}
+
 fn Results.add_day(edit self, plan: Plan, roster: [Size], first_calls: [Call]) {
   // Each call that's settled is counted once, by how it ended.
   claim @whole_day.total.calls == old @whole_day.total.calls + Floor.offer.calls.size
