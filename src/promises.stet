@@ -1,4 +1,4 @@
-// Counts the calls that each promise covers.
+// Counts the calls that each promise covers, and works out how far they fall short.
 //
 // A promise is judged in parts: one for each half hour if those are separate, and else just one.
 
@@ -6,7 +6,7 @@ import ./callers { Call }
 import ./clock
 import ./floor { Ending }
 import ./plan { Plan }
-import ./tally { Tally }
+import ./tally { Shortfall, Tally }
 
 // A tally for each part of each of the plan's promises. Its prompt calls are those that count.
 pub data PromiseTallies { by_promise: List<List<Tally>> }
@@ -25,4 +25,20 @@ pub fn PromiseTallies.count(edit self, call: Call, ending: Ending, plan: Plan) {
     part = if promise.each_half_hour { call.arrives / clock.ms_per_period } else { 0 }
     @by_promise[index][part].count_within(promise.within_seconds, call, ending, plan)
   }
+}
+
+pub fn PromiseTallies.add(edit self, other: PromiseTallies) {
+  for promise, tallies in other.by_promise {
+    for part, tally in tallies { @by_promise[promise][part].add(tally) }
+  }
+}
+
+// Adds up what the target lacks of all the calls, and what each part of each promise lacks.
+pub fn shortfall(plan: Plan, total: Tally, promised: PromiseTallies) -> Shortfall {
+  var sum = total.lacks(plan.target.percent)
+  for index, promise in plan.promises {
+    for part in promised.by_promise[index] { sum += part.lacks(promise.percent) }
+  }
+
+  sum
 }

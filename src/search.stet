@@ -91,7 +91,7 @@ fn try_shifts(plan: Plan, trials: Trials, day_set: DaySet, roster: Roster) -> Li
 
   totals = trials.compare(plan, rosters, day_set)
   List.filled_by(open.size, at => {
-    Candidate { shift: open[at], minutes: plan.shifts[open[at]].minutes(), trial: totals[at] }
+    Candidate { shift: open[at], minutes: plan.shifts[open[at]].minutes(), trial: totals[at].total }
   })
 }
 
@@ -221,7 +221,7 @@ fn add_shifts(
       and every shift, agents in larger { agents == roster[shift] + Int(shift == chosen.shift) }
   } except [on_step]
 
-  var current = copy start, trial = trials.compare(plan, [start.roster], day_set)[0]
+  var current = copy start, trial = trials.compare(plan, [start.roster], day_set)[0].total
   var best = copy start, best_score = score(trial)
   while not current.meets(plan) {
     chosen = choose(try_shifts(plan, trials, day_set, current.roster), trial) else return best
@@ -309,7 +309,7 @@ fn try_removals(plan: Plan, trials: Trials, roster: Roster) -> List<Candidate> {
 }
 
 fn trial_of(plan: Plan, trials: Trials, roster: Roster) -> Tally {
-  trials.compare(plan, [roster], :trial)[0]
+  trials.compare(plan, [roster], :trial)[0].total
 }
 
 fn without_one(roster: Roster, shift: Int) -> Roster {

@@ -48,7 +48,7 @@ test "each step is the best in its trial, and the search stops once the target i
       var larger = copy roster
       larger[index] += 1
       if larger[index] > plan.shifts[index].available { return -1.0 }
-      trials.compare(plan, [larger])[0].prompt_share() else panic("there are calls")
+      trials.compare(plan, [larger])[0].total.prompt_share() else panic("there are calls")
     })
 
     expect shares.all(share => share <= shares[step.shift])
@@ -84,6 +84,7 @@ test "when nobody knows a topic, it gives up without padding the roster" {
   staffing = staffed(plan)
   agents = staffing.roster[0]
   totals = Trials { seed: 1, days: 10 }.compare(plan, [[Size(agents - 1)], [agents], [100]])
+    .map(trial => trial.total)
   expect totals[0].prompt < totals[1].prompt and totals[1].prompt == totals[2].prompt
   expect not staffing.meets(plan) and staffing.added.size == agents
 }
@@ -221,7 +222,7 @@ test "a topic that nobody knew doesn't keep other agents on" {
 test "trial days on which nobody called keep nobody on" {
   plan = plan_of([topic("a", [0.3], 1.0, 60.0)], [shift("08:00-08:30", [0], 3)])
   trials = Trials { seed: 1, days: 2 }
-  expect trials.compare(plan, [[3]])[0].calls == 0
+  expect trials.compare(plan, [[3]])[0].total.calls == 0
   expect trimmed(plan, trials, [3]).roster == [1]
 }
 
@@ -241,7 +242,7 @@ fn roster_of(plan: Plan, agents: [Int]) -> Roster {
 }
 
 fn model_total(plan: Plan, trials: Trials, agents: [Int], day_set: DaySet) -> Tally {
-  trials.compare(plan, [roster_of(plan, agents)], day_set)[0]
+  trials.compare(plan, [roster_of(plan, agents)], day_set)[0].total
 }
 
 fn model_share(total: Tally) -> F64 { total.prompt_share() else 0.0 }

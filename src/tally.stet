@@ -3,7 +3,7 @@
 import ./callers { Call }
 import ./clock
 import ./floor { Ending }
-import ./plan { Plan, Promise, PromptSeconds, Target }
+import ./plan { Percent, Plan, Promise, PromptSeconds, Target }
 
 pub type Tally {
   pub readonly calls: Int = 0,
@@ -87,6 +87,14 @@ pub fn Tally.meets(self, target: Target) -> Bool {
 // Unlike the target, a promise is kept if nobody called.
 pub fn Tally.keeps(self, promise: Promise) -> Bool {
   i128(@prompt) * 10_000 >= i128(promise.percent.units) * @calls
+}
+
+// An exact number of calls, in ten-thousandths of a call.
+pub type Shortfall = i128
+
+// How many more of these calls would have to be prompt, to make up this share of them.
+pub fn Tally.lacks(self, percent: Percent) -> Shortfall {
+  max(i128(percent.units) * @calls - i128(@prompt) * 10_000, 0)
 }
 
 // This is exact too. It's false if either has no calls.

@@ -40,6 +40,12 @@ test "a promise is kept without rounding, or if it has no calls" {
   expect Tally.new().keeps(promise)
 }
 
+test "80% of 12 calls, with 7 in time, lacks 2.6, and nothing lacks less than zero" {
+  expect tally_of(7, 2, late: 2, still_waiting: 1).lacks(80) == 26_000
+  expect tally_of(12, 0).lacks(80) == 0 and Tally.new().lacks(80) == 0
+  expect tally_of(0, 1).lacks(0.01) == 1
+}
+
 test "shares are compared exactly, and not counts" {
   expect tally_of(7, 7).has_lower_share(tally_of(6, 4))
   expect not tally_of(6, 4).has_lower_share(tally_of(7, 7))

@@ -12,7 +12,7 @@ import ./estimate { PerCall, Range }
 import ./floor { Floor, Roster }
 import ./plan { Plan }
 import ./promises { PromiseTallies }
-import ./tally { Tally }
+import ./tally { Shortfall, Tally }
 
 // A confidence range takes two days.
 pub type DayCount = Int where it >= 2, "must be at least 2"
@@ -33,30 +33,45 @@ fn Trials.report_day(self, plan: Plan, index: Int) -> List<Call> {
   callers.draw_day(plan, @seed, 2 * index + 1)
 }
 
-// Returns each roster's total over one set of days. A day is drawn once, for all of them.
+// How a roster did over one set of days.
+pub data Trial { total: Tally, shortfall: Shortfall }
+
+data Counts { total: Tally, promised: PromiseTallies }
+
+// Returns each roster's trial on one set of days. A day is drawn once, for all of them.
 pub fn Trials.compare(
   self,
   plan: Plan,
   rosters: [Roster],
   day_set: DaySet = :trial,
-) -> List<Tally> {
-  parallel.fold(
+) -> List<Trial> {
+  counts = parallel.fold(
     @days,
     parts,
-    List.filled(rosters.size, Tally.new()),
-    (edit totals, index) => {
+    List.filled(rosters.size, Counts { total: Tally.new(), promised: PromiseTallies.new(plan) }),
+    (edit sums, index) => {
       first_calls = match day_set {
         :trial => @trial_day(plan, index)
         :report => @report_day(plan, index)
       }
 
       for at, roster in rosters {
-        edit total = totals[at]
-        day.play(plan, roster, first_calls, (call, ending) => total.count(call, ending, plan))
+        edit sum = sums[at]
+        day.play(plan, roster, first_calls, (call, ending) => {
+          sum.total.count(call, ending, plan)
+          sum.promised.count(call, ending, plan)
+        })
       }
     },
-    (edit totals, take later) => for at, total in later { totals[at].add(total) },
+    (edit sums, take later) => for at, Counts { total, promised } in later {
+      sums[at].total.add(total)
+      sums[at].promised.add(promised)
+    },
   )
+
+  counts.map(sum => {
+    Trial { total: sum.total, shortfall: promises.shortfall(plan, sum.total, sum.promised) }
+  })
 }
 
 // How some of the calls fared over the report days.

@@ -22,7 +22,7 @@ test "without call-backs, every roster gets just the same number of calls" (seed
   plan = plan_of([topic("t", [30.0], 200.0, 90.0)], [shift("08:00-08:30", [0], 9)])
   trials = Trials { seed, days: 3 }
   drawn = List.filled_by(3, index => trials.trial_day(plan, index).size).sum()
-  expect trials.compare(plan, [[0], [2], [9]]).all(total => total.calls == drawn)
+  expect trials.compare(plan, [[0], [2], [9]]).all(trial => trial.total.calls == drawn)
 }
 
 test "no report day is a trial day" {
@@ -99,7 +99,7 @@ fn expect_service(service: Service, days: [Log], half_hours: Int, belongs: fn(Ca
 test "a trial counts each call of each trial day once" {
   trials = Trials { seed: 3, days: each(2, 70) }
   rosters: List<Roster> = [[0, 0], [2, 0], [1, 2]]
-  totals = trials.compare(two_topics(), rosters)
+  totals = trials.compare(two_topics(), rosters).map(trial => trial.total)
   for at, roster in rosters {
     days = List.filled_by(trials.days, index => trials.trial_day(two_topics(), index))
     expect_counts(totals[at], days.flat_map(calls => played(two_topics(), roster, calls)))
@@ -114,7 +114,8 @@ test "a report counts each call under its topic, and the half hour in which it a
   })
 
   results = trials.measure(two_topics(), roster)
-  expect trials.compare(two_topics(), [roster], :report) == [results.whole_day.total]
+  expect trials.compare(two_topics(), [roster], :report).map(trial => trial.total)
+    == [results.whole_day.total]
   expect results.by_topic.size == 2 and results.by_period.size == 3
   expect_service(results.whole_day, days, 3, _ => true)
   for index, service in results.by_topic {
@@ -127,14 +128,14 @@ test "a report counts each call under its topic, and the half hour in which it a
 }
 
 fn with_promises() -> Plan {
-  promises: List<Promise> = [
+  promised: List<Promise> = [
     Promise { name: "answered", percent: 85 },
     Promise { name: "at once", percent: 50.01, within_seconds: 0, topic: 0 },
     Promise { name: "steady", percent: 62.5, within_seconds: 45, each_half_hour: true },
     Promise { name: "repairs answered", percent: 70, topic: 1, each_half_hour: true },
   ]
 
-  Plan { ..two_topics(), promises }
+  Plan { ..two_topics(), promises: promised }
 }
 
 // The calls in one of a promise's half hours, or in its whole day.
@@ -171,6 +172,34 @@ test "a report counts each call under every promise that covers it" {
       half_hours = if promise.each_half_hour { 1 } else { 3 }
       expect is_same_range(service.prompt_range(), share.share_range(half_hours))
     }
+  }
+}
+
+test "a trial's shortfall is what the target and each promise's parts lack, over all its days" {
+  (plan, trials) = (with_promises(), Trials { seed: 3, days: each(2, 70) })
+  day_set = each(DaySet.all)
+  days = List.filled_by(trials.days, index => match day_set {
+    :trial => trials.trial_day(plan, index)
+    :report => trials.report_day(plan, index)
+  })
+
+  target = Promise { name: "target", percent: 80, within_seconds: 20 }
+  rosters: List<Roster> = [[0, 0], [2, 0], [1, 2], [3, 3], [5, 5]]
+  for at, trial in trials.compare(plan, rosters, day_set) {
+    log = days.flat_map(calls => played(plan, rosters[at], calls))
+    var lacking = 0
+    for promise in [target] + plan.promises {
+      for part in 0..(if promise.each_half_hour { 3 } else { 1 }) {
+        calls = covered(log, promise, part)
+        lacking += max(
+          promise.percent.units * calls.size - 10_000 * calls_that_count(calls, promise),
+          0,
+        )
+      }
+    }
+
+    expect trial.shortfall == lacking
+    expect_counts(trial.total, log)
   }
 }
 
