@@ -78,6 +78,18 @@ test "nobody is taken off a failing roster" with scenarios {
   expect_case("failing", "--days 10 --seed 2", 1)
 }
 
+test "shifts are added until the promises are kept, and spare agents go" with scenarios {
+  expect_case(each("promise_each_half_hour", "promise_one_topic", "promises_three"), "--days 20", 0)
+}
+
+test "a promise is kept on a quiet line" with scenarios {
+  expect_case("promise_quiet_line", "--days 5", 0)
+}
+
+test "a promise that can't be kept fails, with each half hour named" with scenarios {
+  expect_case("promise_missed", "--days 20", 1)
+}
+
 test "a roster that keeps its promises but misses the target fails" with scenarios {
   expect_case("promises_kept_target_missed", "--days 20", 1)
 }

@@ -1,12 +1,15 @@
 // Builds a roster by adding one agent's shift at a time, and then takes off any spare agents.
 
+import ./clock
 import ./floor { Roster }
 import ./plan { Plan, Shift }
 import ./tally { Tally }
-import ./trials { DaySet, Results, Trials }
+import ./trials { DaySet, Results, Trial, Trials }
+
+type ShiftMinutes = Int where 1 <= it <= clock.minutes_per_day
 
 // One more agent on a shift, or one fewer, and how their trial went.
-data Candidate { shift: Int, minutes: Int, trial: Tally }
+data Candidate { shift: Int, minutes: ShiftMinutes, trial: Trial }
 
 // Shares are compared, and not counts, because hang-ups lead to call-backs and so to more calls.
 // The scale is fine enough for one call to matter.
@@ -33,36 +36,73 @@ proof fn score_keeps_order(a: Tally, b: Tally) {
   prove b.prompt * scale * a.calls < (score(b) + 1) * b.calls * a.calls
 }
 
+// What shifts are chosen by: the share of prompt calls, or the cut in the shortfall.
+type Aim = share | cut_per_hour | cut
+
+// The report days go by the whole cut, so that a shift which would bring a pass is never passed
+// over.
+fn aim_on(plan: Plan, day_set: DaySet) -> Aim {
+  if plan.promises.is_empty() { return :share }
+  match day_set {
+    :trial => :cut_per_hour
+    :report => :cut
+  }
+}
+
+// How much better a trial went than an earlier one. It's below zero if it went worse.
+fn gain(trial: Trial, before: Trial, aim: Aim) -> i128 {
+  match aim {
+    :share => score(trial.total) - score(before.total)
+    :cut_per_hour | :cut => before.shortfall - trial.shortfall
+  }
+}
+
 // In a long queue, it may take several more agents before any call is answered promptly. Shorter
 // waits count as help so that the search carries on through that stretch.
-fn helps(trial: Tally, before: Tally) -> Bool {
+fn helps(trial: Trial, before: Trial, aim: Aim) -> Bool {
   // No shift counts as help without a real gain, however the scores were rounded.
-  claim if result and trial.calls > 0 and before.calls > 0 {
-    trial.prompt * before.calls > before.prompt * trial.calls or trial.waited_ms < before.waited_ms
+  claim if aim == :share and result and trial.total.calls > 0 and before.total.calls > 0 {
+    trial.total.prompt * before.total.calls > before.total.prompt * trial.total.calls
+      or trial.total.waited_ms < before.total.waited_ms
   }
 
-  proof if trial.calls > 0 and before.calls > 0 { score_keeps_order(trial, before) }
-  score(trial) > score(before) or trial.waited_ms < before.waited_ms
+  proof if trial.total.calls > 0 and before.total.calls > 0 {
+    score_keeps_order(trial.total, before.total)
+  }
+
+  gain(trial, before, aim) > 0 or trial.total.waited_ms < before.total.waited_ms
+}
+
+// No shift is longer than a day, so at this scale two cuts per minute that differ at all differ by
+// at least one, and rounding can't make them tie.
+const rate_scale = clock.minutes_per_day * clock.minutes_per_day
+
+fn rate(cut: i128, minutes: ShiftMinutes) -> i128 { cut * rate_scale / minutes }
+
+fn merit(candidate: Candidate, before: Trial, aim: Aim) -> i128 {
+  gained = gain(candidate.trial, before, aim)
+  if aim == :cut_per_hour { rate(gained, candidate.minutes) } else { gained }
 }
 
 // Ties go to less waiting, then to the shorter shift, and then to the one that's listed first.
-fn choose(candidates: [Candidate], before: Tally) -> Candidate? {
-  claim (result is none) == candidates.all(candidate => not helps(candidate.trial, before))
-  claim if result is some(chosen) { candidates.has(chosen) and helps(chosen.trial, before) }
-  claim if result is some(chosen) {
+fn choose(candidates: [Candidate], before: Trial, aim: Aim) -> Candidate? {
+  claim (result is none) == candidates.all(candidate => not helps(candidate.trial, before, aim))
+  claim if result is some(chosen) { candidates.has(chosen) and helps(chosen.trial, before, aim) }
+  claim if aim == :share and result is some(chosen) {
     every other in candidates {
-      if helps(other.trial, before) { score(other.trial) <= score(chosen.trial) }
+      if helps(other.trial, before, aim) { score(other.trial.total) <= score(chosen.trial.total) }
     }
   }
 
   // A shift that raises the share is never passed over for one that doesn't.
-  claim if candidates.any(candidate => score(candidate.trial) > score(before)) {
-    result is some(chosen) and score(chosen.trial) > score(before)
+  claim if aim == :share
+      and candidates.any(candidate => score(candidate.trial.total) > score(before.total)) {
+    result is some(chosen) and score(chosen.trial.total) > score(before.total)
   }
 
-  candidates
-    .filter(candidate => helps(candidate.trial, before))
-    .min_by(candidate => (-score(candidate.trial), candidate.trial.waited_ms, candidate.minutes))
+  candidates.filter(candidate => helps(candidate.trial, before, aim)).min_by(candidate => {
+    (-merit(candidate, before, aim), candidate.trial.total.waited_ms, candidate.minutes)
+  })
 }
 
 // Tries one more agent on each shift that has any left.
@@ -89,9 +129,9 @@ fn try_shifts(plan: Plan, trials: Trials, day_set: DaySet, roster: Roster) -> Li
     rosters.push(larger)
   }
 
-  totals = trials.compare(plan, rosters, day_set)
+  tried = trials.compare(plan, rosters, day_set)
   List.filled_by(open.size, at => {
-    Candidate { shift: open[at], minutes: plan.shifts[open[at]].minutes(), trial: totals[at].total }
+    Candidate { shift: open[at], minutes: plan.shifts[open[at]].minutes(), trial: tried[at] }
   })
 }
 
@@ -143,8 +183,13 @@ spec fn keeps_topics(plan: Plan, roster: Roster, shift: Int) -> Bool {
 spec fn holds_on_trial_days(plan: Plan, trials: Trials, roster: Roster, shift: Int) -> Bool {
   with_them = trial_of(plan, trials, roster)
   without_them = trial_of(plan, trials, without_one(roster, shift))
-  without_them.meets(plan.target)
-    or without_them.prompt * with_them.calls >= with_them.prompt * without_them.calls
+  if plan.promises.is_empty() {
+    without_them.total.meets(plan.target)
+      or without_them.total.prompt * with_them.total.calls
+        >= with_them.total.prompt * without_them.total.calls
+  } else {
+    without_them.shortfall <= with_them.shortfall
+  }
 }
 
 // Someone is on the shift, and their topics and both sets of days could do without them.
@@ -168,9 +213,9 @@ spec fn Staffing.leaves_no_gap(self, plan: Plan) -> Bool {
   }
 }
 
-// Adds shifts until the target is met, and then takes off spare agents. If it can't be met, returns
-// the first roster that reached the best share on the trial days. `on_step` is given the steps so
-// far after each one.
+// Adds shifts until the roster passes, and then takes off spare agents. If it doesn't pass, returns
+// the first roster that did best on the trial days. `on_step` is given the steps so far after each
+// one.
 pub fn staff(plan: Plan, trials: Trials, on_step: fn([Step])) -> Staffing {
   claim result.is_sound(plan, trials)
 
@@ -197,8 +242,9 @@ pub fn staff(plan: Plan, trials: Trials, on_step: fn([Step])) -> Staffing {
   if topped_up.meets(plan) { take_off_spares(plan, trials, topped_up, on_step) } else { staffing }
 }
 
-// Adds the shift that does best on one set of days, until the target is met. If none helps before
-// that, returns the first roster that reached the best share on those days.
+// Adds the shift that does best on one set of days, until the roster passes. If none helps before
+// that, returns the first roster with the best share on those days, or with promises the least
+// shortfall.
 fn add_shifts(
   plan: Plan,
   trials: Trials,
@@ -210,7 +256,7 @@ fn add_shifts(
   claim result.is_sound(plan, trials) and result.taken_off == start.taken_off
 
   // The choice is made among all the shifts that were tried.
-  claim before choose(candidates, _) {
+  claim before choose(candidates, _, _) {
     last try_shifts returned tried and identical(candidates, tried)
   } except [on_step]
 
@@ -221,16 +267,17 @@ fn add_shifts(
       and every shift, agents in larger { agents == roster[shift] + Int(shift == chosen.shift) }
   } except [on_step]
 
-  var current = copy start, trial = trials.compare(plan, [start.roster], day_set)[0].total
-  var best = copy start, best_score = score(trial)
+  aim = aim_on(plan, day_set)
+  var current = copy start, trial = trials.compare(plan, [start.roster], day_set)[0]
+  var best = copy start, best_trial = trial
   while not current.meets(plan) {
-    chosen = choose(try_shifts(plan, trials, day_set, current.roster), trial) else return best
+    chosen = choose(try_shifts(plan, trials, day_set, current.roster), trial, aim) else return best
     trial = chosen.trial
     current.roster[chosen.shift] += 1
     current.results = trials.measure(plan, current.roster)
     current.added.push(Step { shift: chosen.shift, total: current.results.whole_day.total })
     on_step(current.added)
-    if score(trial) > best_score { (best, best_score) = (current, score(trial)) }
+    if gain(trial, best_trial, aim) > 0 { (best, best_trial) = (current, trial) }
   }
 
   current
@@ -272,7 +319,8 @@ fn first_spare(plan: Plan, trials: Trials, roster: Roster) -> Candidate? {
 // The longest hours go first. Ties go to the better share, then to less waiting, and then to the
 // shift that's listed last.
 fn leaving_order(candidate: Candidate) -> (Int, i128, Int, Int) {
-  (-candidate.minutes, -score(candidate.trial), candidate.trial.waited_ms, -candidate.shift)
+  total = candidate.trial.total
+  (-candidate.minutes, -score(total), total.waited_ms, -candidate.shift)
 }
 
 // Tries one agent fewer on each shift, and lists those whom their topics and the trial days can do
@@ -300,7 +348,7 @@ fn try_removals(plan: Plan, trials: Trials, roster: Roster) -> List<Candidate> {
     smaller = without_one(roster, index)
     if shift.topics.any(topic => goes_unserved(plan, smaller, topic)) { continue }
     trial = trial_of(plan, trials, smaller)
-    if trial.meets(plan.target) or not trial.has_lower_share(before) {
+    if holds_up(plan, trial, before) {
       candidates.push(Candidate { shift: index, minutes: shift.minutes(), trial })
     }
   }
@@ -308,8 +356,13 @@ fn try_removals(plan: Plan, trials: Trials, roster: Roster) -> List<Candidate> {
   candidates
 }
 
-fn trial_of(plan: Plan, trials: Trials, roster: Roster) -> Tally {
-  trials.compare(plan, [roster], :trial)[0].total
+fn holds_up(plan: Plan, trial: Trial, before: Trial) -> Bool {
+  if not plan.promises.is_empty() { return trial.shortfall <= before.shortfall }
+  trial.total.meets(plan.target) or not trial.total.has_lower_share(before.total)
+}
+
+fn trial_of(plan: Plan, trials: Trials, roster: Roster) -> Trial {
+  trials.compare(plan, [roster], :trial)[0]
 }
 
 fn without_one(roster: Roster, shift: Int) -> Roster {
