@@ -1,5 +1,5 @@
 import random
-import ./plan { Amount, CallBack, Percent, Target, Topic }
+import ./plan { Amount, CallBack, Percent, Promise, Target, Topic }
 import ./samples { plan_of, shift, tally_of, topic }
 
 fn staffed(plan: Plan, seed: Int = 1) -> Staffing {
@@ -201,12 +201,15 @@ test "a roster only fails if no one more agent would make it pass" (seed: Int) {
   plan = quiet_plan(edit rng, shifts)
   trials = Trials { seed, days: 2 }
   staffing = staff(plan, trials, _ => {})
-  if staffing.meets(plan) { return }
-  for index, agents in staffing.roster {
-    if agents == shifts[index].available { continue }
-    var larger = copy staffing.roster
+  if not staffing.meets(plan) { expect_no_pass_with_one_more(plan, trials, staffing.roster) }
+}
+
+fn expect_no_pass_with_one_more(plan: Plan, trials: Trials, roster: Roster) {
+  for index, agents in roster {
+    if agents == plan.shifts[index].available { continue }
+    var larger = copy roster
     larger[index] += 1
-    expect not trials.measure(plan, larger).whole_day.total.meets(plan.target)
+    expect not trials.measure(plan, larger).meets(plan)
   }
 }
 
@@ -290,6 +293,15 @@ fn model_total(plan: Plan, trials: Trials, agents: [Int], day_set: DaySet) -> Ta
   trials.compare(plan, [roster_of(plan, agents)], day_set)[0].total
 }
 
+fn model_shortfall(plan: Plan, trials: Trials, agents: [Int], day_set: DaySet) -> i128 {
+  trials.compare(plan, [roster_of(plan, agents)], day_set)[0].shortfall
+}
+
+fn model_passes(plan: Plan, trials: Trials, agents: [Int]) -> Bool {
+  model_total(plan, trials, agents, :report).meets(plan.target)
+    and model_shortfall(plan, trials, agents, :report) == 0
+}
+
 fn model_share(total: Tally) -> F64 { total.prompt_share() else 0.0 }
 
 fn all_but(agents: [Int], at: Int) -> List<Int> { agents[..at] + agents[at + 1..] }
@@ -298,17 +310,21 @@ fn model_is_spare(plan: Plan, trials: Trials, agents: [Int], at: Int) -> Bool {
   others = all_but(agents, at)
   with_them = model_total(plan, trials, agents, :trial)
   without_them = model_total(plan, trials, others, :trial)
-  model_total(plan, trials, others, :report).meets(plan.target)
-    and (without_them.meets(plan.target) or model_share(without_them) >= model_share(with_them))
-    and plan.shifts[agents[at]].topics.all(known => {
-      plan.topics[known].calls.all(calls => calls == 0.0)
-        or others.any(other => plan.shifts[other].topics.has(known))
-    })
+  holds = if plan.promises.is_empty() {
+    without_them.meets(plan.target) or model_share(without_them) >= model_share(with_them)
+  } else {
+    model_shortfall(plan, trials, others, :trial) <= model_shortfall(plan, trials, agents, :trial)
+  }
+
+  model_passes(plan, trials, others) and holds and plan.shifts[agents[at]].topics.all(known => {
+    plan.topics[known].calls.all(calls => calls == 0.0)
+      or others.any(other => plan.shifts[other].topics.has(known))
+  })
 }
 
 fn model_taken_off(plan: Plan, trials: Trials, added: [Step]) -> List<Step> {
   var agents = added.map(step => step.shift), taken_off = List<Step>()
-  if not model_total(plan, trials, agents, :report).meets(plan.target) { return [] }
+  if not model_passes(plan, trials, agents) { return [] }
   loop {
     spares =
       List.filled_by(agents.size, at => at).filter(at => model_is_spare(plan, trials, agents, at))
@@ -341,13 +357,25 @@ fn drawn_plan(edit rng: random.Rng) -> Plan {
   Plan { ..plan_of(topics, shifts), target: Target { percent, within_seconds: 20 } }
 }
 
+fn with_drawn_promises(edit rng: random.Rng, plan: Plan) -> Plan {
+  promises = List.filled_by(rng.between(1, 3), index => {
+    var promise = Promise { name: "{index}", percent: Percent.units(10_000 - 1250 * rng.below(7)) }
+    if rng.below(3) > 0 { promise.within_seconds = [0, 20, 300][rng.below(3)] }
+    if rng.below(2) > 0 { promise.topic = rng.below(plan.topics.size) }
+    promise.each_half_hour = rng.below(2) > 0
+    promise
+  })
+
+  Plan { ..plan, promises }
+}
+
 fn expect_as_model(plan: Plan, trials: Trials, staffing: Staffing) {
   expect staffing.taken_off == model_taken_off(plan, trials, staffing.added)
   added = roster_of(plan, staffing.added.map(step => step.shift))
   taken_off = roster_of(plan, staffing.taken_off.map(step => step.shift))
   for index, agents in staffing.roster { expect agents == added[index] - taken_off[index] }
   expect staffing.results == trials.measure(plan, staffing.roster)
-  expect staffing.meets(plan) == trials.measure(plan, added).whole_day.total.meets(plan.target)
+  expect staffing.meets(plan) == model_passes(plan, trials, staffing.added.map(step => step.shift))
 }
 
 test "on drawn plans, the search takes off the same agents as a plain model" {
@@ -374,9 +402,70 @@ test "on drawn plans, the search takes off the same agents as a plain model" {
 // The search seldom leaves several agents to choose among, so this starts with everyone.
 test "an overstaffed roster loses the same agents, in the same order, as in the model" (seed: Int) {
   var rng = random.new(seed)
-  (plan, trials) = (drawn_plan(edit rng), Trials { seed, days: 2 })
-  everyone: Roster = plan.shifts.map(shift => Size(shift.available))
-  if trials.measure(plan, everyone).whole_day.total.meets(plan.target) {
-    expect_as_model(plan, trials, trimmed(plan, trials, everyone))
+  (plain, trials) = (drawn_plan(edit rng), Trials { seed, days: 2 })
+  everyone: Roster = plain.shifts.map(shift => Size(shift.available))
+  for plan in [plain, with_drawn_promises(edit rng, plain)] {
+    if trials.measure(plan, everyone).meets(plan) {
+      expect_as_model(plan, trials, trimmed(plan, trials, everyone))
+    }
   }
+}
+
+// A plain model of adding shifts for a plan with promises. It lists each roster on the way to a
+// pass, or to where nothing helps. The numbers are small enough for floats to rank them rightly.
+fn model_path(plan: Plan, trials: Trials, start: [Int], day_set: DaySet) -> List<List<Int>> {
+  var agents = copy start, path: List<List<Int>> = [start]
+  while not model_passes(plan, trials, agents) {
+    shortfall = model_shortfall(plan, trials, agents, day_set)
+    waited = model_total(plan, trials, agents, day_set).waited_ms
+    var ranks = List<(F64, Int, Int, Int)>()
+    for index, option in plan.shifts {
+      if roster_of(plan, agents)[index] == option.available { continue }
+      cut = Int(shortfall - model_shortfall(plan, trials, agents + [index], day_set))
+      waits = model_total(plan, trials, agents + [index], day_set).waited_ms
+      worth = if day_set == :trial { F64(cut * 60) / F64(option.minutes()) } else { F64(cut) }
+      if cut > 0 or waits < waited { ranks.push((-worth, waits, option.minutes(), index)) }
+    }
+
+    best = ranks.min_by(rank => rank) else break
+    agents.push(best.3)
+    path.push(agents)
+  }
+
+  path
+}
+
+type Route = passed | topped_up | cut_back | failed
+
+fn model_added(plan: Plan, trials: Trials) -> (List<Int>, Route) {
+  path = model_path(plan, trials, [], :trial)
+  end = path[path.size - 1]
+  if model_passes(plan, trials, end) { return (end, :passed) }
+  best = path.min_by(agents => (model_shortfall(plan, trials, agents, :trial), agents.size))
+    else panic("a path has its start")
+  further = model_path(plan, trials, best, :report)
+  topped_up = further[further.size - 1]
+  if model_passes(plan, trials, topped_up) { return (topped_up, :topped_up) }
+  (best, if best == end { :failed } else { :cut_back })
+}
+
+test "with drawn promises, the search matches a plain model, and never stops one agent short" {
+  set_time_limit(120s)
+  var routes = List<Route>(), with_spares = 0
+  for seed in 0..1000 {
+    var rng = random.new(seed)
+    plain = drawn_plan(edit rng)
+    (plan, trials) = (with_drawn_promises(edit rng, plain), Trials { seed, days: 2 })
+    staffing = staff(plan, trials, _ => {})
+    (added, route) = model_added(plan, trials)
+    expect staffing.added.map(step => step.shift) == added
+    expect_as_model(plan, trials, staffing)
+    if not staffing.meets(plan) { expect_no_pass_with_one_more(plan, trials, staffing.roster) }
+    routes.push(route)
+    with_spares += Int(not staffing.taken_off.is_empty())
+  }
+
+  // Every way that a search can end was tried.
+  for route in Route.all { expect routes.count(taken => taken == route) >= 10 }
+  expect with_spares >= 10
 }
