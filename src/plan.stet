@@ -149,11 +149,27 @@ fn check_volume(topics: [Topic]) {
 }
 
 fn find_topic(owner: Str, name: Str, topics: [Topic]) -> Int {
+  claim succeeds == topics.any(topic => topic.name == name)
+  claim if succeeds { 0 <= result < topics.size and topics[result].name == name }
+
   topics.find_where(topic => topic.name == name)
     else fail mistake("{owner} has the unknown topic {json.quote(name)}")
 }
 
 fn resolve_promise(entry: PromiseEntry, topics: [Topic]) -> Promise {
+  // It's the promise that the manager wrote, on the topic that they named.
+  claim if succeeds {
+    result.name == entry.name
+      and result.percent == entry.percent
+      and result.within_seconds == entry.within_seconds
+      and result.each_half_hour == entry.each_half_hour
+      and if result.topic is some(topic) {
+        entry.topic == topics[topic].name
+      } else {
+        entry.topic is none
+      }
+  }
+
   promise = "promise {json.quote(entry.name)}"
   Promise {
     name: entry.name,

@@ -5,7 +5,7 @@
 import ./callers { Call }
 import ./clock
 import ./floor { Ending }
-import ./plan { Plan }
+import ./plan { Plan, Promise }
 import ./tally { Shortfall, Tally }
 
 // A tally for each part of each of the plan's promises. Its prompt calls are those that count.
@@ -19,7 +19,43 @@ pub fn PromiseTallies.new(plan: Plan) -> PromiseTallies {
   PromiseTallies { by_promise }
 }
 
+spec fn covers(promise: Promise, part: Int, call: Call) -> Bool {
+  (promise.topic is none or promise.topic == call.topic)
+    and if promise.each_half_hour {
+      part * 1_800_000 <= call.arrives < (part + 1) * 1_800_000
+    } else {
+      part == 0
+    }
+}
+
+spec fn is_answered_in_time(promise: Promise, call: Call, ending: Ending) -> Bool {
+  ending is :answered(pickup)
+    and if promise.within_seconds is some(seconds) { pickup.at <= call.arrives + seconds * 1000 }
+}
+
+// A call that's covered is counted once, however it ended, and any other is left out.
+spec fn is_counted(
+  promise: Promise,
+  call: Call,
+  ending: Ending,
+  was: [Tally],
+  now: [Tally],
+) -> Bool {
+  now.size == was.size and every part, tally in now {
+    tally.calls == was[part].calls + Int(covers(promise, part, call))
+      and tally.prompt
+        == was[part].prompt
+          + Int(covers(promise, part, call) and is_answered_in_time(promise, call, ending))
+  }
+}
+
 pub fn PromiseTallies.count(edit self, call: Call, ending: Ending, plan: Plan) {
+  claim every index, promise in plan.promises {
+    if index < @by_promise.size {
+      is_counted(promise, call, ending, (old @by_promise)[index], @by_promise[index])
+    }
+  }
+
   for index, promise in plan.promises {
     if promise.topic is some(topic) and topic != call.topic { continue }
     part = if promise.each_half_hour { call.arrives / clock.ms_per_period } else { 0 }
@@ -35,6 +71,14 @@ pub fn PromiseTallies.add(edit self, other: PromiseTallies) {
 
 // Adds up what the target lacks of all the calls, and what each part of each promise lacks.
 pub fn shortfall(plan: Plan, total: Tally, promised: PromiseTallies) -> Shortfall {
+  // A surplus in one place never makes up for a miss in another.
+  claim result >= 0
+  claim (result == 0)
+    == (total.prompt * 10_000 >= plan.target.percent.units * total.calls
+      and every index, promise in plan.promises {
+        every part in promised.by_promise[index] { part.keeps(promise) }
+      })
+
   var sum = total.lacks(plan.target.percent)
   for index, promise in plan.promises {
     for part in promised.by_promise[index] { sum += part.lacks(promise.percent) }

@@ -97,6 +97,10 @@ fn promise_table(plan: Plan, by_promise: [List<Service>]) -> Text {
 // Lists the positions of the parts that were missed, or else of the earliest with the lowest share.
 // It's empty if the promise covered no calls.
 fn parts_to_show(promise: Promise, parts: [Service]) -> List<Int> {
+  claim every part, service in parts {
+    if not service.total.keeps(promise) { result.has(part) }
+  }
+
   var missed = List<Int>(), lowest: Int? = none
   for part, Service { total, .. } in parts {
     if total.calls == 0 { continue }

@@ -79,9 +79,17 @@ const rate_scale = clock.minutes_per_day * clock.minutes_per_day
 
 fn rate(cut: i128, minutes: ShiftMinutes) -> i128 { cut * rate_scale / minutes }
 
+proof fn rate_keeps_order(a: Int, a_minutes: ShiftMinutes, b: Int, b_minutes: ShiftMinutes) {
+  claim if a * b_minutes > b * a_minutes { a * rate_scale / a_minutes > b * rate_scale / b_minutes }
+}
+
 fn merit(candidate: Candidate, before: Trial, aim: Aim) -> i128 {
   gained = gain(candidate.trial, before, aim)
   if aim == :cut_per_hour { rate(gained, candidate.minutes) } else { gained }
+}
+
+spec fn cut_by(candidate: Candidate, before: Trial) -> Int {
+  before.shortfall - candidate.trial.shortfall
 }
 
 // Ties go to less waiting, then to the shorter shift, and then to the one that's listed first.
@@ -98,6 +106,31 @@ fn choose(candidates: [Candidate], before: Trial, aim: Aim) -> Candidate? {
   claim if aim == :share
       and candidates.any(candidate => score(candidate.trial.total) > score(before.total)) {
     result is some(chosen) and score(chosen.trial.total) > score(before.total)
+  }
+
+  // With promises, no shift that helps has a bigger cut, or on the trial days a bigger one per
+  // hour.
+  claim if aim == :cut and result is some(chosen) {
+    every other in candidates {
+      if helps(other.trial, before, aim) { cut_by(other, before) <= cut_by(chosen, before) }
+    }
+  }
+
+  claim every other in candidates {
+    if aim == :cut_per_hour and result is some(chosen) and helps(other.trial, before, aim) {
+      cut_by(other, before) * chosen.minutes <= cut_by(chosen, before) * other.minutes
+    }
+  } by {
+    if result is some(chosen) {
+      rate_keeps_order(cut_by(other, before), other.minutes, cut_by(chosen, before), chosen.minutes)
+    }
+  }
+
+  // On the report days, the search doesn't stop or fall short if one more agent would lack nothing.
+  claim if aim == :cut
+      and before.shortfall > 0
+      and candidates.any(candidate => candidate.trial.shortfall == 0) {
+    result is some(chosen) and chosen.trial.shortfall <= 0
   }
 
   candidates.filter(candidate => helps(candidate.trial, before, aim)).min_by(candidate => {
@@ -118,6 +151,10 @@ fn try_shifts(plan: Plan, trials: Trials, day_set: DaySet, roster: Roster) -> Li
 
   var open = List<Int>(), rosters = List<Roster>()
   for index, shift in plan.shifts {
+    invariant every at in open {
+      0 <= at < index and at < roster.size and roster[at] < plan.shifts[at].available
+    }
+
     invariant every earlier in 0..index {
       if roster[earlier] < plan.shifts[earlier].available { open.has(earlier) }
     }
@@ -258,6 +295,13 @@ fn add_shifts(
   // The choice is made among all the shifts that were tried.
   claim before choose(candidates, _, _) {
     last try_shifts returned tried and identical(candidates, tried)
+  } except [on_step]
+
+  // It goes by the share without promises, and else by the cut, which is per hour on the trial
+  // days.
+  claim before choose(_, _, chosen_by) {
+    (chosen_by == :share) == plan.promises.is_empty()
+      and (chosen_by == :cut) == (not plan.promises.is_empty() and day_set == :report)
   } except [on_step]
 
   // The next roster is the one that they were tried on, with one more agent on the chosen shift.

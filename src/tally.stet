@@ -86,6 +86,11 @@ pub fn Tally.meets(self, target: Target) -> Bool {
 
 // Unlike the target, a promise is kept if nobody called.
 pub fn Tally.keeps(self, promise: Promise) -> Bool {
+  // A kept promise never hides more unanswered calls than it leaves room for.
+  claim if result {
+    (@abandoned + @still_waiting) * 10_000 <= (10_000 - promise.percent.units) * @calls
+  }
+
   i128(@prompt) * 10_000 >= i128(promise.percent.units) * @calls
 }
 

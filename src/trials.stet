@@ -10,7 +10,7 @@ import ./clock
 import ./day
 import ./estimate { PerCall, Range }
 import ./floor { Floor, Roster }
-import ./plan { Plan }
+import ./plan { Plan, Promise }
 import ./promises { PromiseTallies }
 import ./tally { Shortfall, Tally }
 
@@ -104,7 +104,16 @@ pub data Results {
   by_promise: List<List<Service>> = [],  // each promise's half hours, or else its whole day
 }
 
+spec fn is_kept(promise: Promise, services: [Service]) -> Bool {
+  every part in services {
+    part.total.prompt * 100 * 100 >= promise.percent.units * part.total.calls
+  }
+}
+
 pub fn Results.promises_kept(self, plan: Plan) -> Int {
+  claim (result == plan.promises.size)
+    == every index, promise in plan.promises { is_kept(promise, @by_promise[index]) }
+
   var kept = 0
   for index, promise in plan.promises {
     if @by_promise[index].all(part => part.total.keeps(promise)) { kept += 1 }
@@ -115,6 +124,10 @@ pub fn Results.promises_kept(self, plan: Plan) -> Int {
 
 // A pass needs the target and every promise.
 pub fn Results.meets(self, plan: Plan) -> Bool {
+  claim result
+    == (@whole_day.total.meets(plan.target)
+      and every index, promise in plan.promises { is_kept(promise, @by_promise[index]) })
+
   @whole_day.total.meets(plan.target) and @promises_kept(plan) == plan.promises.size
 }
 
@@ -130,6 +143,15 @@ fn Results.add_day(edit self, plan: Plan, roster: [Size], first_calls: [Call]) {
 
   // It's judged prompt or not by its own arrival, and by this plan's target.
   claim before Tally.count(_, call, ending, judged_by) {
+    last Floor.offer(_, offered) returned ended
+      and offered == call
+      and ended == ending
+      and identical(judged_by, plan)
+  }
+
+  // The same goes for this plan's promises.
+  claim PromiseTallies.count.calls.size == Floor.offer.calls.size
+  claim before PromiseTallies.count(_, call, ending, judged_by) {
     last Floor.offer(_, offered) returned ended
       and offered == call
       and ended == ending
