@@ -59,3 +59,21 @@ END
 run "a million calls a day, with spare agents" 2 0
 grep -q '^Spare agents taken off' report
 grep -q '^a  *00:00-00:00  *a  *1  *3$' report
+
+# Adds two half-hourly promises and a whole-day one to the plan on standard input.
+with_promises() {
+  sed 's/"target"/"promises": [\
+    { "name": "steady", "percent": 70, "within_seconds": 20, "each_half_hour": true },\
+    { "name": "first", "percent": 80, "topic": "t0", "each_half_hour": true },\
+    { "name": "answered", "percent": 90 }\
+  ], &/'
+}
+
+plan 8000 4 24 20 | with_promises > plan.json
+run "8,000 calls a day and 24 shifts, with promises" 4 0
+grep -q 'Promises kept: 3 of 3\.$' report
+
+plan 1000000 2 2 1 | with_promises > plan.json
+run "a million calls a day, with promises" 2 1
+grep -q 'Promises kept: 0 of 3\.$' report
+[ "$(grep -c ' missed$' report)" = $((48 + 48 + 1)) ]
