@@ -14,6 +14,11 @@ if command -v taskset > /dev/null && taskset -c 0 true 2> /dev/null; then
   taskset -c 0 "$PROGRAM" - < plan.json | cmp - report
 fi
 
+# The example with promises, as README.md shows it.
+cp "$(dirname "$0")/../examples/promises.json" promises.json
+"$PROGRAM" promises.json > report
+grep -q '^PASSING: 82.70% .* Promises kept: 2 of 2\.$' report
+
 # A target that these shifts can't reach.
 sed 's/"percent": 80/"percent": 99/' plan.json > strict.json
 code=0
