@@ -12,6 +12,11 @@ import ./tally { Shortfall, Tally }
 pub data PromiseTallies { by_promise: List<List<Tally>> }
 
 pub fn PromiseTallies.new(plan: Plan) -> PromiseTallies {
+  claim result.by_promise.size == plan.promises.size and every index, parts in result.by_promise {
+    parts.size == (if plan.promises[index].each_half_hour { plan.periods } else { 1 })
+      and every tally in parts { tally.calls == 0 }
+  }
+
   by_promise = plan.promises.map(promise => {
     List.filled(if promise.each_half_hour { plan.periods } else { 1 }, Tally.new())
   })

@@ -66,6 +66,10 @@ fn helps(trial: Trial, before: Trial, aim: Aim) -> Bool {
       or trial.total.waited_ms < before.total.waited_ms
   }
 
+  claim if aim != :share {
+    result == (trial.shortfall < before.shortfall or trial.total.waited_ms < before.total.waited_ms)
+  }
+
   proof if trial.total.calls > 0 and before.total.calls > 0 {
     score_keeps_order(trial.total, before.total)
   }
