@@ -1,7 +1,10 @@
 # Notes
 
 ## Open questions about the spec
-None.
+- May a shift's `current` be more than its `available`? The ticket allows any whole number, but rule
+  7 says that no shift gets more agents than it has. The rule is kept, so such a plan is bad input.
+- Should current agents be safe from being taken off? The ticket only says that nothing is added to
+  a current roster that passes. Rule 8 is kept, so those who are spare go.
 
 ## Rules that must always hold
 1. Every call ends as answered, abandoned or still waiting, and is counted once.
@@ -16,9 +19,11 @@ None.
 8. A passing roster has no spare agent.
 9. Taking agents off never turns a pass into a failure, and never leaves a topic that expects calls
    with nobody who knows it.
-10. The printed roster is the shifts that were added less those taken off, and the verdict is that
-    roster's own.
+10. The printed roster is the current one, changed by just the steps that the report lists, and the
+    verdict is that roster's own.
 11. The report names every promise and half hour that was missed.
+12. The line about the current roster gives that roster's own result, on the same callers as the
+    verdict.
 
 ## Other rules
 - The target is for the whole day. Half hours and topics that fall short are marked, but only fail
@@ -85,3 +90,15 @@ With promises:
   a tie. One with no calls at all shows "All day" and dashes.
 - A kept row is "narrow" if its printed range includes the percent promised, even at one end. A row
   with calls on only one day has no range, so it's never "narrow".
+
+With a current roster, which a plan has if any shift's `current` is above 0:
+- A shift's `available` includes its current agents.
+- The search starts from the current roster, and adds nothing if that passes on the report's days.
+- A failing roster is cut back no further than the current one, so it keeps every current agent.
+- Current agents can be spare, by the same test and in the same order as those who were added.
+- Current agents aren't steps. The first shift added is step 1. If none was, that table is left out,
+  and the first agent taken off is step 1.
+- The line about the current roster follows the count of calls. It says "passes" only if that roster
+  meets the target and keeps every promise, and with promises it ends with how many it kept.
+- The roster's table has a row for every shift with current agents, even if they were all taken off.
+  Its heading counts only the final roster.
