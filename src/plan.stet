@@ -43,7 +43,13 @@ pub data Topic {
 
 type AgentCount = Int where it >= 0, "must be 0 or more"
 
-data ShiftEntry { name: Name, hours: List<Hours>, topics: List<Text>, available: AgentCount }
+data ShiftEntry {
+  name: Name,
+  hours: List<Hours>,
+  topics: List<Text>,
+  available: AgentCount,
+  current: Size = 0,
+}
 
 data PromiseEntry {
   name: Name,
@@ -69,6 +75,7 @@ pub data Shift {
   on_duty: Spans,     // its hours while the lines are open
   topics: List<Int>,  // positions in the plan's topics, each listed once
   available: AgentCount,
+  current: Size = 0,  // how many of those work it now
 }
 
 pub fn Shift.minutes(self) -> Int { @hours.sum(stretch => stretch.minutes()) }
@@ -209,5 +216,17 @@ fn resolve_shift(entry: ShiftEntry, file: PlanFile, periods: PeriodCount) -> Shi
     fail mistake("{shift} has no hours while the lines are open ({open_hours})")
   }
 
-  Shift { name: entry.name, hours: entry.hours, on_duty, topics, available: entry.available }
+  if entry.current > entry.available {
+    agents = entry.current.with_noun("current agent", "current agents")
+    fail mistake("{shift} has {agents}, but only {entry.available} available")
+  }
+
+  Shift {
+    name: entry.name,
+    hours: entry.hours,
+    on_duty,
+    topics,
+    available: entry.available,
+    current: entry.current,
+  }
 }

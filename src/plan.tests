@@ -143,3 +143,22 @@ test "a bad promise is refused, with the reason" {
 
   expect complaint(`"shifts"`, `"promises": [{` + fields + `}], "shifts"`).contains(reason)
 }
+
+test "a shift has no current agents unless it gives some" {
+  plan = parse(sample.replace(`"available": 3`, `"available": 3, "current": 3`))
+  expect plan.shifts.map(shift => shift.current) == [3, 0]
+  expect parse(sample.replace(`"available"`, `"current": 0, "available"`)) == parse(sample)
+}
+
+test "current must be a whole number, 0 or more" {
+  value = each("-1", "1.5", `"2"`, "true", "null", "[1]", "1e99", "9223372036854775807")
+  expect complaint(`"available": 3`, `"available": 3, "current": ` + value)
+    .contains("shifts[0].current")
+}
+
+test "a shift can't have more current agents than are available" {
+  expect complaint(`"available": 3`, `"available": 3, "current": 4`)
+    == `shift "early" has 4 current agents, but only 3 available`
+  expect complaint(`"available": 0`, `"available": 0, "current": 1`)
+    == `shift "late" has 1 current agent, but only 0 available`
+}
