@@ -102,6 +102,9 @@ pub fn Plan.period_start(self, period: Int) -> ClockTime {
   @opens.plus_minutes(period * clock.minutes_per_period)
 }
 
+// Returns the number of agents who work each shift now.
+pub fn Plan.current_roster(self) -> List<Size> { @shifts.map(shift => shift.current) }
+
 // Says what's wrong with a plan, for the person who wrote it.
 pub data Mistake { message: Text }
 

@@ -55,6 +55,9 @@ fn four_days_of(day: Tally, half_hours: Int = 1) -> Service {
   service
 }
 
+// For a plan with no current roster, whose results aren't printed.
+const no_results = Results { whole_day: Service {}, by_period: [], by_topic: [] }
+
 const two_skills = """
   \{
     "opens": "09:00",
@@ -95,6 +98,7 @@ test "every figure is printed in its place" {
         four_days_of(tally_of(90, 29, late: 7, still_waiting: 2), 2),
       ],
     },
+    current_results: no_results,
   }
 
   expect render(plan.parse(two_skills), Trials { seed: 7, days: 4 }, staffing) == """
@@ -143,6 +147,7 @@ test "agents who were taken off are listed after those added, and the step numbe
     ],
     taken_off: [Step { shift: 2, total: tally_of(7, 1) }, Step { shift: 1, total: tally_of(7, 2) }],
     results: Results { whole_day: four_days_of(tally_of(7, 2)), by_period: [], by_topic: [] },
+    current_results: no_results,
   }
 
   expect render(plan.parse(two_skills), Trials { seed: 7, days: 4 }, staffing).contains("""
@@ -229,6 +234,7 @@ test "the warning is given just when the printed range includes the target" (pro
       by_period: [],
       by_topic: [],
     },
+    current_results: no_results,
   }
 
   // The ends are read back from the report, in hundredths of a percent.
@@ -322,7 +328,8 @@ fn report_with(target: Percent, promised: [Percent]) -> Text {
   whole_day = four_days_of(tally_of(200, 56), 2)
   by_promise = List.filled(promised.size, List.filled(1, whole_day))
   results = Results { whole_day, by_period: [], by_topic: [], by_promise }
-  render(plan, Trials { seed: 1, days: 4 }, Staffing { roster: [1], added: [], results })
+  staffing = Staffing { roster: [1], added: [], results, current_results: no_results }
+  render(plan, Trials { seed: 1, days: 4 }, staffing)
 }
 
 test "a pass needs the target and every promise" {

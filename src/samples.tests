@@ -25,6 +25,11 @@ pub fn plan_of(topics: [Topic], shifts: [Shift]) -> Plan {
   Plan { opens, periods: topics[0].calls.size, target, topics, shifts }
 }
 
+pub fn with_current(take plan: Plan, roster: [Size]) -> Plan {
+  for index, agents in roster { plan.shifts[index].current = agents }
+  plan
+}
+
 // Counts calls that arrive at opening: some answered at once, some abandoned after a second, some
 // answered after a minute and some that wait for the whole half hour.
 pub fn tally_of(prompt: Int, abandoned: Int, late: Int = 0, still_waiting: Int = 0) -> Tally {

@@ -1,4 +1,4 @@
-// Builds a roster by adding one agent's shift at a time, and then takes off any spare agents.
+// Adds one agent's shift at a time to the current roster, and then takes off any spare agents.
 
 import ./clock
 import ./floor { Roster }
@@ -184,6 +184,7 @@ pub data Staffing {
   added: List<Step>,
   taken_off: List<Step> = [],  // after all of those were added
   results: Results,
+  current_results: Results,  // of the plan's current roster, before any of the steps
 }
 
 spec fn is_available(roster: [Size], shifts: [Shift]) -> Bool {
@@ -193,14 +194,15 @@ spec fn is_available(roster: [Size], shifts: [Shift]) -> Bool {
 
 spec fn steps_on(shift: Int, steps: [Step]) -> Int { steps.count(step => step.shift == shift) }
 
-// The roster is one that could be worked, it's the shifts that were added less those taken off, and
-// the results are its own.
+// The roster is one that could be worked, and it's the current one changed by just the steps. Each
+// of the two has its own results.
 spec fn Staffing.is_sound(self, plan: Plan, trials: Trials) -> Bool {
   is_available(@roster, plan.shifts)
     and every shift, agents in @roster {
-      agents == steps_on(shift, @added) - steps_on(shift, @taken_off)
+      agents == plan.shifts[shift].current + steps_on(shift, @added) - steps_on(shift, @taken_off)
     }
     and identical(@results, trials.measure(plan, @roster))
+    and identical(@current_results, trials.measure(plan, plan.current_roster()))
 }
 
 fn Staffing.meets(self, plan: Plan) -> Bool { @results.meets(plan) }
@@ -254,9 +256,9 @@ spec fn Staffing.leaves_no_gap(self, plan: Plan) -> Bool {
   }
 }
 
-// Adds shifts until the roster passes, and then takes off spare agents. If it doesn't pass, returns
-// the first roster that did best on the trial days. `on_step` is given the steps so far after each
-// one.
+// Adds shifts to the current roster until it passes, and then takes off spare agents. If it doesn't
+// pass, returns the first roster that did best on the trial days. `on_step` is given the steps so
+// far after each one.
 pub fn staff(plan: Plan, trials: Trials, on_step: fn([Step])) -> Staffing {
   claim result.is_sound(plan, trials)
 
@@ -272,15 +274,19 @@ pub fn staff(plan: Plan, trials: Trials, on_step: fn([Step])) -> Staffing {
     day_set == :trial and identical(result, chosen)
   } except [on_step]
 
-  nobody: Roster = List.filled(plan.shifts.size, 0)
-  start = Staffing { roster: nobody, added: [], results: trials.measure(plan, nobody) }
-  staffing = add_shifts(plan, trials, :trial, start, on_step)
+  staffing = add_shifts(plan, trials, :trial, current_staffing(plan, trials), on_step)
   if staffing.meets(plan) { return take_off_spares(plan, trials, staffing, on_step) }
 
   // The trial days may have nothing left to gain while the report days, which give the verdict,
   // still do. Shifts that are chosen on those flatter the report, so they're only kept for a pass.
   topped_up = add_shifts(plan, trials, :report, staffing, on_step)
   if topped_up.meets(plan) { take_off_spares(plan, trials, topped_up, on_step) } else { staffing }
+}
+
+fn current_staffing(plan: Plan, trials: Trials) -> Staffing {
+  roster = plan.current_roster()
+  results = trials.measure(plan, roster)
+  Staffing { roster, added: [], results, current_results: results }
 }
 
 // Adds the shift that does best on one set of days, until the roster passes. If none helps before
@@ -316,19 +322,19 @@ fn add_shifts(
   } except [on_step]
 
   aim = aim_on(plan, day_set)
-  var current = copy start, trial = trials.compare(plan, [start.roster], day_set)[0]
+  var staffing = copy start, trial = trials.compare(plan, [start.roster], day_set)[0]
   var best = copy start, best_trial = trial
-  while not current.meets(plan) {
-    chosen = choose(try_shifts(plan, trials, day_set, current.roster), trial, aim) else return best
+  while not staffing.meets(plan) {
+    chosen = choose(try_shifts(plan, trials, day_set, staffing.roster), trial, aim) else return best
     trial = chosen.trial
-    current.roster[chosen.shift] += 1
-    current.results = trials.measure(plan, current.roster)
-    current.added.push(Step { shift: chosen.shift, total: current.results.whole_day.total })
-    on_step(current.added)
-    if gain(trial, best_trial, aim) > 0 { (best, best_trial) = (current, trial) }
+    staffing.roster[chosen.shift] += 1
+    staffing.results = trials.measure(plan, staffing.roster)
+    staffing.added.push(Step { shift: chosen.shift, total: staffing.results.whole_day.total })
+    on_step(staffing.added)
+    if gain(trial, best_trial, aim) > 0 { (best, best_trial) = (staffing, trial) }
   }
 
-  current
+  staffing
 }
 
 // Takes spare agents off a passing roster, and judges the rest afresh after each one goes.
@@ -338,15 +344,15 @@ fn take_off_spares(plan: Plan, trials: Trials, start: Staffing, on_step: fn([Ste
   claim result.meets(plan) and result.leaves_no_gap(plan)
   claim has_no_spare(plan, trials, result.roster)
 
-  var current = copy start
-  while first_spare(plan, trials, current.roster) is some(chosen) {
-    current.roster = without_one(current.roster, chosen.shift)
-    current.results = trials.measure(plan, current.roster)
-    current.taken_off.push(Step { shift: chosen.shift, total: current.results.whole_day.total })
-    on_step(copy current.added + copy current.taken_off)
+  var staffing = copy start
+  while first_spare(plan, trials, staffing.roster) is some(chosen) {
+    staffing.roster = without_one(staffing.roster, chosen.shift)
+    staffing.results = trials.measure(plan, staffing.roster)
+    staffing.taken_off.push(Step { shift: chosen.shift, total: staffing.results.whole_day.total })
+    on_step(copy staffing.added + copy staffing.taken_off)
   }
 
-  current
+  staffing
 }
 
 // Returns the spare agent who goes first. The report days are only played until one is found.

@@ -1,6 +1,6 @@
 import random
 import ./plan { Amount, CallBack, Percent, Promise, Target, Topic }
-import ./samples { plan_of, shift, tally_of, topic }
+import ./samples { plan_of, shift, tally_of, topic, with_current }
 
 fn staffed(plan: Plan, seed: Int = 1) -> Staffing {
   staff(plan, Trials { seed, days: 10 }, _ => {})
@@ -221,7 +221,7 @@ fn staffing_of(plan: Plan, trials: Trials, roster: Roster) -> Staffing {
     added.grow_by(agents, Step { shift: index, total: results.whole_day.total })
   }
 
-  Staffing { roster, added, results }
+  Staffing { ..current_staffing(plan, trials), roster, added, results }
 }
 
 fn trimmed(plan: Plan, trials: Trials, roster: Roster) -> Staffing {
@@ -284,9 +284,38 @@ test "agents who are taken off are shown as further steps" {
   expect shown.last() == staffing.added + staffing.taken_off
 }
 
+test "nothing is added to a current roster that passes, and its spare agents go" {
+  plan = plan_of(
+    [topic("a", [5.0], 1.0, 60.0)],
+    [shift("08:00-12:00", [0], 9), shift("08:00-09:00", [0], 9), shift("08:00-08:30", [0], 9)],
+  )
+
+  staffing = staffed(with_current(plan, [2, 2, 0]))
+  expect staffing.added.is_empty() and staffing.roster == [0, 1, 0]
+  expect staffing.taken_off.map(step => step.shift) == [0, 0, 1]
+}
+
+test "a failing roster is cut back to the current one, and no further" {
+  // The late shift only shortens waits, so none of its agents raises the share.
+  plan = plan_of([topic("a", [40.0, 0.0], 180.0, 1e9)], [shift("08:40-09:00", [0], 3)])
+  var steps_tried = 0
+  staffing = staff(with_current(plan, [1]), Trials { seed: 1, days: 10 }, steps => {
+    steps_tried = steps.size
+  })
+
+  expect steps_tried == 2 and staffing.roster == [1] and staffing.added.is_empty()
+  expect staffing.results == staffing.current_results and not staffing.meets(plan)
+}
+
 // A plain model of taking off spare agents. It lists the agents, each as their shift's position.
 fn roster_of(plan: Plan, agents: [Int]) -> Roster {
   List.filled_by(plan.shifts.size, index => Size(agents.count(agent => agent == index)))
+}
+
+fn current_agents(plan: Plan) -> List<Int> {
+  var agents = List<Int>()
+  for index, option in plan.shifts { agents.grow_by(option.current, index) }
+  agents
 }
 
 fn model_total(plan: Plan, trials: Trials, agents: [Int], day_set: DaySet) -> Tally {
@@ -322,8 +351,8 @@ fn model_is_spare(plan: Plan, trials: Trials, agents: [Int], at: Int) -> Bool {
   })
 }
 
-fn model_taken_off(plan: Plan, trials: Trials, added: [Step]) -> List<Step> {
-  var agents = added.map(step => step.shift), taken_off = List<Step>()
+fn model_taken_off(plan: Plan, trials: Trials, start: [Int]) -> List<Step> {
+  var agents = copy start, taken_off = List<Step>()
   if not model_passes(plan, trials, agents) { return [] }
   loop {
     spares =
@@ -370,12 +399,14 @@ fn with_drawn_promises(edit rng: random.Rng, plan: Plan) -> Plan {
 }
 
 fn expect_as_model(plan: Plan, trials: Trials, staffing: Staffing) {
-  expect staffing.taken_off == model_taken_off(plan, trials, staffing.added)
-  added = roster_of(plan, staffing.added.map(step => step.shift))
+  everyone = current_agents(plan) + staffing.added.map(step => step.shift)
+  expect staffing.taken_off == model_taken_off(plan, trials, everyone)
+  fullest = roster_of(plan, everyone)
   taken_off = roster_of(plan, staffing.taken_off.map(step => step.shift))
-  for index, agents in staffing.roster { expect agents == added[index] - taken_off[index] }
+  for index, agents in staffing.roster { expect agents == fullest[index] - taken_off[index] }
   expect staffing.results == trials.measure(plan, staffing.roster)
-  expect staffing.meets(plan) == model_passes(plan, trials, staffing.added.map(step => step.shift))
+  expect staffing.meets(plan) == model_passes(plan, trials, everyone)
+  expect staffing.current_results == trials.measure(plan, roster_of(plan, current_agents(plan)))
 }
 
 test "on drawn plans, the search takes off the same agents as a plain model" {
@@ -411,20 +442,30 @@ test "an overstaffed roster loses the same agents, in the same order, as in the 
   }
 }
 
-// A plain model of adding shifts for a plan with promises. It lists each roster on the way to a
-// pass, or to where nothing helps. The numbers are small enough for floats to rank them rightly.
+// What the search tries to lower. The numbers are small enough for floats to rank them rightly.
+fn model_cost(plan: Plan, trials: Trials, agents: [Int], day_set: DaySet) -> F64 {
+  if plan.promises.is_empty() {
+    return -model_share(model_total(plan, trials, agents, day_set))
+  }
+
+  F64(Int(model_shortfall(plan, trials, agents, day_set)))
+}
+
+// A plain model of adding shifts. It lists each roster on the way to a pass, or to where nothing
+// helps.
 fn model_path(plan: Plan, trials: Trials, start: [Int], day_set: DaySet) -> List<List<Int>> {
+  is_per_hour = day_set == :trial and not plan.promises.is_empty()
   var agents = copy start, path: List<List<Int>> = [start]
   while not model_passes(plan, trials, agents) {
-    shortfall = model_shortfall(plan, trials, agents, day_set)
+    cost = model_cost(plan, trials, agents, day_set)
     waited = model_total(plan, trials, agents, day_set).waited_ms
     var ranks = List<(F64, Int, Int, Int)>()
     for index, option in plan.shifts {
       if roster_of(plan, agents)[index] == option.available { continue }
-      cut = Int(shortfall - model_shortfall(plan, trials, agents + [index], day_set))
+      cut = cost - model_cost(plan, trials, agents + [index], day_set)
       waits = model_total(plan, trials, agents + [index], day_set).waited_ms
-      worth = if day_set == :trial { F64(cut * 60) / F64(option.minutes()) } else { F64(cut) }
-      if cut > 0 or waits < waited { ranks.push((-worth, waits, option.minutes(), index)) }
+      worth = if is_per_hour { cut * 60.0 / F64(option.minutes()) } else { cut }
+      if cut > 0.0 or waits < waited { ranks.push((-worth, waits, option.minutes(), index)) }
     }
 
     best = ranks.min_by(rank => rank) else break
@@ -437,11 +478,12 @@ fn model_path(plan: Plan, trials: Trials, start: [Int], day_set: DaySet) -> List
 
 type Route = passed | topped_up | cut_back | failed
 
+// Lists the current agents, and then those who were added.
 fn model_added(plan: Plan, trials: Trials) -> (List<Int>, Route) {
-  path = model_path(plan, trials, [], :trial)
+  path = model_path(plan, trials, current_agents(plan), :trial)
   end = path[path.size - 1]
   if model_passes(plan, trials, end) { return (end, :passed) }
-  best = path.min_by(agents => (model_shortfall(plan, trials, agents, :trial), agents.size))
+  best = path.min_by(agents => (model_cost(plan, trials, agents, :trial), agents.size))
     else panic("a path has its start")
   further = model_path(plan, trials, best, :report)
   topped_up = further[further.size - 1]
@@ -468,4 +510,30 @@ test "with drawn promises, the search matches a plain model, and never stops one
   // Every way that a search can end was tried.
   for route in Route.all { expect routes.count(taken => taken == route) >= 10 }
   expect with_spares >= 10
+}
+
+test "from a drawn current roster, the search matches a plain model, with or without promises" {
+  set_time_limit(120s)
+  has_promises = each(false, true)
+  var routes = List<Route>(), only_trimmed = 0, replaced = 0
+  for seed in 0..1000 {
+    var rng = random.new(seed), plan = drawn_plan(edit rng)
+    if has_promises { plan = with_drawn_promises(edit rng, plan) }
+    for edit option in plan.shifts { option.current = Size(rng.below(option.available + 1)) }
+    trials = Trials { seed, days: 2 }
+    staffing = staff(plan, trials, _ => {})
+    (agents, route) = model_added(plan, trials)
+    expect current_agents(plan) + staffing.added.map(step => step.shift) == agents
+    expect_as_model(plan, trials, staffing)
+    if not staffing.meets(plan) { expect_no_pass_with_one_more(plan, trials, staffing.roster) }
+    routes.push(route)
+    gone = staffing.taken_off.map(step => step.shift)
+    if gone.any(index => staffing.roster[index] < plan.shifts[index].current) {
+      if staffing.added.is_empty() { only_trimmed += 1 } else { replaced += 1 }
+    }
+  }
+
+  // Every way that a search can end was tried, and current agents went with and without new ones.
+  for route in Route.all { expect routes.count(taken => taken == route) >= 10 }
+  expect only_trimmed >= 10 and replaced >= 10
 }
