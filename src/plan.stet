@@ -105,6 +105,8 @@ pub fn Plan.period_start(self, period: Int) -> ClockTime {
 // Returns the number of agents who work each shift now.
 pub fn Plan.current_roster(self) -> List<Size> { @shifts.map(shift => shift.current) }
 
+pub fn Plan.has_current_roster(self) -> Bool { @shifts.any(shift => shift.current > 0) }
+
 // Says what's wrong with a plan, for the person who wrote it.
 pub data Mistake { message: Text }
 

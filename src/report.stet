@@ -64,6 +64,14 @@ fn summary(plan: Plan, trials: Trials, staffing: Staffing) -> Text {
     + "{total.calls.with_commas()} calls: {total.answered.with_commas()} answered, "
     + "{total.abandoned.with_commas()} abandoned and "
     + "{total.still_waiting.with_commas()} still waiting.\n"
+    + current_line(plan, staffing.current_results)
+}
+
+fn current_line(plan: Plan, results: Results) -> Text {
+  if not plan.has_current_roster() { return "" }
+  outcome = if results.meets(plan) { "passes" } else { "fails" }
+  "The current roster ({agents_and_hours(plan, plan.current_roster())}) {outcome} at "
+    + "{share(results.whole_day.total, 2)}.{kept_count(plan, results)}\n"
 }
 
 // Says why a failing roster wasn't taken any further.
@@ -133,10 +141,8 @@ fn promise_row(promise: Promise, period: Str, service: Service) -> Row {
 
 fn roster_table(plan: Plan, roster: [Size]) -> Text {
   var rows: List<Row> = [["Shift", "Hours", "Topics", "Agents", "Available"]]
-  var minutes = 0
   for index, shift in plan.shifts {
     if roster[index] == 0 { continue }
-    minutes += roster[index] * shift.minutes()
     rows.push([
       shift.name,
       shift.hours.map(stretch => "{stretch}").join(", "),
@@ -146,10 +152,16 @@ fn roster_table(plan: Plan, roster: [Size]) -> Text {
     ])
   }
 
+  if roster.all(agents => agents == 0) { return "Roster: nobody\n" }
+  format_table("Roster: {agents_and_hours(plan, roster)}", rows, 3)
+}
+
+fn agents_and_hours(plan: Plan, roster: [Size]) -> Text {
+  var minutes = 0
+  for index, shift in plan.shifts { minutes += roster[index] * shift.minutes() }
   agents: Int = roster.sum()
-  if agents == 0 { return "Roster: nobody\n" }
   hours = (F64(minutes) / 60.0).to_fixed(1)
-  format_table("Roster: {agents.with_noun("agent", "agents")}, {hours} hours a day", rows, 3)
+  "{agents.with_noun("agent", "agents")}, {hours} hours a day"
 }
 
 fn step_table(title: Str, plan: Plan, steps: [Step], first_number: Int) -> Text {

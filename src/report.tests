@@ -1,5 +1,5 @@
 import ./plan { Shift }
-import ./samples { plan_of, shift, tally_of, topic }
+import ./samples { plan_of, shift, tally_of, topic, with_current }
 import ./trials { Results }
 
 fn morning(shifts: [Shift]) -> Plan {
@@ -347,4 +347,46 @@ test "a pass needs the target and every promise" {
 
   // The range includes both targets.
   expect report.contains("either way") == (kept == 2)
+}
+
+test "the current roster only passes if it meets the target and keeps every promise" {
+  (target, promised, ending) = each(
+    (75, 78, "passes at 78.12%. Promises kept: 1 of 1."),
+    (75, 79, "fails at 78.12%. Promises kept: 0 of 1."),
+    (80, 78, "fails at 78.12%. Promises kept: 1 of 1."),
+  )
+
+  plan = Plan {
+    ..with_current(morning([shift("07:00-09:30", [0], 9)]), [1]),
+    target: Target { percent: Percent.units(target * 100), within_seconds: 20 },
+    promises: [Promise { name: "p", percent: Percent.units(promised * 100) }],
+  }
+
+  whole_day = four_days_of(tally_of(200, 56))
+  results = Results { whole_day, by_period: [], by_topic: [], by_promise: [[whole_day]] }
+  expect current_line(plan, results) == "The current roster (1 agent, 2.5 hours a day) {ending}\n"
+}
+
+// The current roster just misses the target. One agent is added, and both late ones then go.
+fn report_from_current() -> Text {
+  day = tally_of(7, 2)
+  staffing = Staffing {
+    roster: [0, 2, 0],
+    added: [Step { shift: 1, total: tally_of(9, 1) }],
+    taken_off: [Step { shift: 2, total: tally_of(7, 1) }, Step { shift: 2, total: day }],
+    results: Results { ..no_results, whole_day: four_days_of(day) },
+    current_results: Results { ..no_results, whole_day: four_days_of(tally_of(72_499, 27_501)) },
+  }
+
+  render(with_current(plan.parse(two_skills), [0, 1, 2]), Trials { seed: 7, days: 4 }, staffing)
+}
+
+test "the current roster's own result follows the count of calls, rounded down" {
+  expect report_from_current().starts_with("PASSING: 77.77%")
+  expect report_from_current().contains("""
+    In 4 days (seed 7) there were 36 calls: 28 answered, 8 abandoned and 0 still waiting.
+    The current roster (3 agents, 5.8 hours a day) fails at 72.49%.
+
+    Roster: 2 agents, 7.5 hours a day
+    """)
 }
