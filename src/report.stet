@@ -140,16 +140,21 @@ fn promise_row(promise: Promise, period: Str, service: Service) -> Row {
 }
 
 fn roster_table(plan: Plan, roster: [Size]) -> Text {
-  var rows: List<Row> = [["Shift", "Hours", "Topics", "Agents", "Available"]]
+  var rows: List<Row> = [["Shift", "Hours", "Topics", "Current", "Agents", "Available"]]
   for index, shift in plan.shifts {
-    if roster[index] == 0 { continue }
+    if roster[index] == 0 and shift.current == 0 { continue }
     rows.push([
       shift.name,
       shift.hours.map(stretch => "{stretch}").join(", "),
       shift.topics.map(topic => plan.topics[topic].name).join(", "),
+      "{shift.current}",
       "{roster[index]}",
       "{shift.available}",
     ])
+  }
+
+  if not plan.has_current_roster() {
+    for edit row in rows { _ = row.remove(3) }  // Current
   }
 
   if roster.all(agents => agents == 0) { return "Roster: nobody\n" }

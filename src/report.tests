@@ -390,3 +390,44 @@ test "the current roster's own result follows the count of calls, rounded down" 
     Roster: 2 agents, 7.5 hours a day
     """)
 }
+
+test "the roster's table accounts for every current agent, even on a shift that was emptied" {
+  expect report_from_current().contains("""
+    Roster: 2 agents, 7.5 hours a day
+    Shift  Hours                     Topics            Current  Agents  Available
+    split  08:00-09:15, 09:30-12:00  repairs, billing        1       2          5
+    late   09:40-10:40               repairs                 2       0          4
+
+    Shifts in the order they were added
+    Step  Shift  Prompt  Abandoned
+    1     split   90.0%      10.0%
+
+    Spare agents taken off
+    Step  Shift  Prompt  Abandoned
+    2     late    87.5%      12.5%
+    3     late    77.7%      22.2%
+    """)
+}
+
+// Returns the words of each row in the table whose title starts this way, if there is one.
+fn table_rows(report: Str, title: Str) -> List<Row> {
+  section = report.split_text("\n\n").first_where(text => text.starts_with(title)) else return []
+  section.lines()[2..].map(line => line.words().map(word => Text(word)))
+}
+
+test "the printed roster is the current one, changed by just the printed steps" {
+  current: List<Size> = [each(0, 1, 4), each(0, 3), each(1, 4)]
+  shifts = ["08:00-09:30", "08:00-08:30", "09:00-12:00"].map(hours => shift(hours, [0], 4))
+  report = report_on(with_current(morning(shifts), current))
+  (added, taken_off) = (table_rows(report, "Shifts in"), table_rows(report, "Spare agents"))
+  for index, step in added + taken_off { expect step[0] == "{index + 1}" }
+
+  var expected = List<Row>()
+  for index, Shift { name, .. } in shifts {
+    change = added.count(step => step[1] == name) - taken_off.count(step => step[1] == name)
+    if current[index] == 0 and change == 0 { continue }
+    expected.push([name, name, "billing", "{current[index]}", "{current[index] + change}", "4"])
+  }
+
+  expect table_rows(report, "Roster") == expected
+}
