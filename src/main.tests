@@ -114,6 +114,30 @@ test "a promise on an unknown topic is bad input" with scenarios {
   })
 }
 
+test "shifts are added to a current roster that misses the target or a promise" with scenarios {
+  name = each("current_too_few", "current_misses_promise", "current_with_spare")
+  expect_case(name, "--days 20", 0)
+}
+
+test "nothing is added to a current roster that passes" with scenarios {
+  expect_case("current_passes", "--days 20", 0)
+}
+
+test "a failing roster keeps every current agent" with scenarios {
+  expect_case(each("current_no_more", "current_idle_desk"), "--days 20", 1)
+}
+
+test "a current roster of nobody changes nothing" with scenarios {
+  expect_case("current_all_zero", "--days 20", 0)
+}
+
+test "a negative number of current agents is bad input" with scenarios {
+  with_tool(() => {
+    expect run_command("- --days 20", input: case_file("current_negative.json"))
+      == refusal(`-: "shifts[1].current": must be at least 0, and not too large`)
+  })
+}
+
 test "the seed decides the callers" with scenarios {
   with_tool(() => {
     first = run_command("small.json --days 5 --seed 7")
