@@ -48,7 +48,12 @@ fn main() -> u8 {
       and identical(staffed.results, days.measure(reported, staffed.roster))
   }
 
-  // That roster is the one that the search chose for that plan.
+  // The current roster's results are its own too, and are for those same days.
+  claim before report.render(reported, days, staffed) {
+    identical(staffed.current_results, days.measure(reported, reported.current_roster()))
+  }
+
+  // The final roster is the one that the search chose for that plan.
   claim before report.render(reported, _, staffed) {
     last search.staff(searched, _, _) returned chosen
       and identical(searched, reported)

@@ -76,7 +76,7 @@ pub data Shift {
   topics: List<Int>,  // positions in the plan's topics, each listed once
   available: AgentCount,
   current: Size = 0,  // how many of those work it now
-}
+} where current <= available
 
 pub fn Shift.minutes(self) -> Int { @hours.sum(stretch => stretch.minutes()) }
 
@@ -103,7 +103,12 @@ pub fn Plan.period_start(self, period: Int) -> ClockTime {
 }
 
 // Returns the number of agents who work each shift now.
-pub fn Plan.current_roster(self) -> List<Size> { @shifts.map(shift => shift.current) }
+pub fn Plan.current_roster(self) -> List<Size> {
+  claim result.size == @shifts.size
+    and every index, shift in @shifts { result[index] == shift.current }
+
+  @shifts.map(shift => shift.current)
+}
 
 pub fn Plan.has_current_roster(self) -> Bool { @shifts.any(shift => shift.current > 0) }
 
@@ -200,7 +205,9 @@ fn resolve_shift(entry: ShiftEntry, file: PlanFile, periods: PeriodCount) -> Shi
   }
 
   claim if succeeds {
-    result.available == entry.available and result.hours == entry.hours
+    result.available == entry.available
+      and result.current == entry.current
+      and result.hours == entry.hours
   }
 
   shift = "shift {json.quote(entry.name)}"

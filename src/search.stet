@@ -269,6 +269,13 @@ pub fn staff(plan: Plan, trials: Trials, on_step: fn([Step])) -> Staffing {
   claim result.meets(plan) or result.taken_off.is_empty()
   claim result.leaves_no_gap(plan)
 
+  // A manager whose roster passes is never told to add an agent, or handed one that fails.
+  claim if result.current_results.meets(plan) { result.added.is_empty() and result.meets(plan) }
+
+  // Nobody loses their shift for the sake of a roster that fails.
+  claim result.meets(plan)
+    or every index, shift in plan.shifts { result.roster[index] >= shift.current }
+
   // A failing roster is just what was chosen on the trial days.
   claim result.meets(plan) or any add_shifts(_, _, day_set) returned chosen {
     day_set == :trial and identical(result, chosen)
@@ -301,6 +308,7 @@ fn add_shifts(
 ) -> Staffing {
   proved require start.is_sound(plan, trials)
   claim result.is_sound(plan, trials) and result.taken_off == start.taken_off
+  claim if start.meets(plan) { identical(result, start) }
 
   // The choice is made among all the shifts that were tried.
   claim before choose(candidates, _, _) {
