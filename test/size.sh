@@ -77,3 +77,16 @@ plan 1000000 2 2 1 | with_promises > plan.json
 run "a million calls a day, with promises" 2 1
 grep -q 'Promises kept: 0 of 3\.$' report
 [ "$(grep -c ' missed$' report)" = $((48 + 48 + 1)) ]
+
+# Gives every shift of the plan on standard input this many current agents.
+with_current() { sed "s/\"available\"/\"current\": $1, &/g"; }
+
+plan 8000 4 24 20 | with_current 6 > plan.json
+run "8,000 calls a day and 24 shifts, from too many agents" 4 0
+grep -q '^The current roster (144 agents, 1152\.0 hours a day) passes' report
+grep -q '^Spare agents taken off' report
+[ "$(grep -c '^Shifts in the order' report)" = 0 ]
+
+plan 1000000 2 2 1000 | with_current 999 | with_promises > plan.json
+run "a million calls a day, from 1,998 agents" 2 1
+grep -q '^The current roster (1,998 agents, 15984\.0 hours a day) fails' report
