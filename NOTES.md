@@ -5,6 +5,9 @@
   7 says that no shift gets more agents than it has. The rule is kept, so such a plan is bad input.
 - Should current agents be safe from being taken off? The ticket only says that nothing is added to
   a current roster that passes. Rule 8 is kept, so those who are spare go.
+- Should `current` have a limit? The ticket gives none, so only a number above 2^56 is refused as too
+  large. But every agent takes memory and each spare one is a step, so a plan with millions, both
+  current and available, may never finish, and one with billions runs out of memory.
 
 ## Rules that must always hold
 1. Every call ends as answered, abandoned or still waiting, and is counted once.

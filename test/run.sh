@@ -19,6 +19,11 @@ cp "$(dirname "$0")/../examples/promises.json" promises.json
 "$PROGRAM" promises.json > report
 grep -q '^PASSING: 82.70% .* Promises kept: 2 of 2\.$' report
 
+# And the one with a current roster.
+cp "$(dirname "$0")/../examples/current.json" current.json
+"$PROGRAM" current.json > report
+grep -q '^The current roster (14 agents, 105\.0 hours a day) fails at 65\.81%\.$' report
+
 # A target that these shifts can't reach.
 sed 's/"percent": 80/"percent": 99/' plan.json > strict.json
 code=0
