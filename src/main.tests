@@ -74,6 +74,14 @@ test "agents who only shortened waits are taken off, but not a topic's last" wit
   expect_case("only_shortened_waits", "--days 10 --seed 2", 0)
 }
 
+test "an agent stays if the others who know a topic go home before its calls" with scenarios {
+  expect_case("last_on_duty", "", 0)
+}
+
+test "an agent stays to cover a break, but not a half hour that expects no calls" with scenarios {
+  expect_case("break_cover", "--days 20", 0)
+}
+
 test "nobody is taken off a failing roster" with scenarios {
   expect_case("failing", "--days 10 --seed 2", 1)
 }
