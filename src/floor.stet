@@ -111,7 +111,7 @@ fn shifts_for(topic: Int, shifts: [Shift], roster: [Size]) -> List<Int> {
   indexes
 }
 
-spec fn is_on_duty(spans: [Span], time: Int) -> Bool {
+pub spec fn is_on_duty(spans: [Span], time: Int) -> Bool {
   any span in spans { span.start <= time < span.end }
 }
 

@@ -1,6 +1,7 @@
 // Adds one agent's shift at a time to the current roster, and then takes off any spare agents.
 
 import ./clock
+import ./cover
 import ./floor { Roster }
 import ./plan { Plan, Shift }
 import ./tally { Tally }
@@ -256,6 +257,13 @@ spec fn Staffing.leaves_no_gap(self, plan: Plan) -> Bool {
   }
 }
 
+// Wherever a current or added agent would have been on duty for expected calls, someone still is.
+spec fn Staffing.keeps_cover(self, plan: Plan) -> Bool {
+  every index, shift in plan.shifts {
+    if shift.current + steps_on(index, @added) > 0 { cover.is_covered(plan, @roster, shift) }
+  }
+}
+
 // Adds shifts to the current roster until it passes, and then takes off spare agents. If it doesn't
 // pass, returns the first roster that did best on the trial days. `on_step` is given the steps so
 // far after each one.
@@ -268,6 +276,10 @@ pub fn staff(plan: Plan, trials: Trials, on_step: fn([Step])) -> Staffing {
   // Taking agents off never ends in a failure, or with nobody for one of their topics.
   claim result.meets(plan) or result.taken_off.is_empty()
   claim result.leaves_no_gap(plan)
+
+  // Nor does it leave a topic with nobody on duty at a moment when it expects calls and had
+  // someone.
+  claim result.keeps_cover(plan)
 
   // A manager whose roster passes is never told to add an agent, or handed one that fails.
   claim if result.current_results.meets(plan) { result.added.is_empty() and result.meets(plan) }
@@ -349,7 +361,7 @@ fn add_shifts(
 fn take_off_spares(plan: Plan, trials: Trials, start: Staffing, on_step: fn([Step])) -> Staffing {
   proved require start.is_sound(plan, trials) and start.meets(plan) and start.taken_off.is_empty()
   claim result.is_sound(plan, trials) and result.added == start.added
-  claim result.meets(plan) and result.leaves_no_gap(plan)
+  claim result.meets(plan) and result.leaves_no_gap(plan) and result.keeps_cover(plan)
   claim has_no_spare(plan, trials, result.roster)
 
   var staffing = copy start
