@@ -21,7 +21,8 @@
 7. The shift that's added is the one that helps most, and no shift gets more agents than it has.
 8. A passing roster has no spare agent.
 9. Taking agents off never turns a pass into a failure, and never leaves a topic that expects calls
-   with nobody who knows it.
+   with nobody who knows it. Nor does it leave a topic with nobody on duty at a moment when it
+   expects calls and had someone.
 10. The printed roster is the current one, changed by just the steps that the report lists, and the
     verdict is that roster's own.
 11. The report names every promise and half hour that was missed.
@@ -56,6 +57,9 @@
     on those days is no greater.
   - Each of their topics that expects calls, in any half hour, is still known by someone on the
     roster, whatever that agent's hours.
+  - At every moment of their hours, each of their topics that expects calls in that half hour has
+    someone else on duty who knows it. An agent on a break isn't on duty, but one on a call is.
+    Only the plan's `calls` are expected, so call-backs aren't.
 - The spare agent with the longest hours goes first, counting any while the lines are closed. Ties go
   to the one whose going leaves the better share on the trial days, then less waiting on those days,
   and then to the shift that's listed last.

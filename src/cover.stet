@@ -1,5 +1,6 @@
 // Whether a roster has someone on duty for a topic while its calls are expected.
 
+import ./clock { Span }
 import ./floor { is_on_duty }
 import ./plan { Plan, Shift }
 
@@ -27,4 +28,45 @@ pub spec fn is_covered(plan: Plan, roster: [Size], shift: Shift) -> Bool {
       }
     }
   }
+}
+
+// Says whether the roster leaves one of the shift's topics with nobody, at some moment of it.
+pub fn has_gap(plan: Plan, roster: [Size], shift: Shift) -> Bool {
+  claim result == not is_covered(plan, roster, shift)
+
+  shift.topics.any(topic => shift.on_duty.any(span => is_deserted(plan, roster, topic, span)))
+}
+
+// At some moment of the span, the topic expects calls and nobody who knows it is on duty.
+fn is_deserted(plan: Plan, roster: [Size], topic: Int, span: Span) -> Bool {
+  claim result == any time in span.start..span.end {
+    is_expected_at(plan, topic, time) and not has_someone_at(plan, roster, topic, time)
+  }
+
+  for period, expected in plan.topics[topic].calls {
+    if expected == 0.0 { continue }
+    var time = max(span.start, period * clock.ms_per_period)
+    while time < min(span.end, (period + 1) * clock.ms_per_period) {
+      time = staffed_until(plan, roster, topic, time) else return true
+    }
+  }
+
+  false
+}
+
+// Finds someone who knows the topic and is on duty at this time, and returns when they next stop.
+fn staffed_until(plan: Plan, roster: [Size], topic: Int, time: Int) -> Int? {
+  claim (result is not none) == has_someone_at(plan, roster, topic, time)
+  claim if result is some(end) {
+    time < end and every later in time..end { has_someone_at(plan, roster, topic, later) }
+  }
+
+  for index, shift in plan.shifts {
+    if roster[index] == 0 or not shift.topics.has(topic) { continue }
+    for span in shift.on_duty {
+      if span.start <= time < span.end { return span.end }
+    }
+  }
+
+  none
 }

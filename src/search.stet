@@ -219,9 +219,10 @@ spec fn expects_calls(plan: Plan, topic: Int) -> Bool {
 }
 
 spec fn keeps_topics(plan: Plan, roster: Roster, shift: Int) -> Bool {
-  every topic in plan.shifts[shift].topics {
-    if expects_calls(plan, topic) { is_known(plan, without_one(roster, shift), topic) }
-  }
+  cover.is_covered(plan, without_one(roster, shift), plan.shifts[shift])
+    and every topic in plan.shifts[shift].topics {
+      if expects_calls(plan, topic) { is_known(plan, without_one(roster, shift), topic) }
+    }
 }
 
 spec fn holds_on_trial_days(plan: Plan, trials: Trials, roster: Roster, shift: Int) -> Bool {
@@ -421,6 +422,7 @@ fn try_removals(plan: Plan, trials: Trials, roster: Roster) -> List<Candidate> {
     if roster[index] == 0 { continue }
     smaller = without_one(roster, index)
     if shift.topics.any(topic => goes_unserved(plan, smaller, topic)) { continue }
+    if cover.has_gap(plan, smaller, shift) { continue }
     trial = trial_of(plan, trials, smaller)
     if holds_up(plan, trial, before) {
       candidates.push(Candidate { shift: index, minutes: shift.minutes(), trial })

@@ -258,6 +258,23 @@ test "a topic keeps its last agent if it expects any calls, even if none came" {
   expect trimmed(plan, Trials { seed: 1, days: 10 }, [1, 2]).roster == [1, Size(kept)]
 }
 
+test "an agent stays if they're alone on duty for even a minute that expects calls" {
+  // Hardly a call is expected in the second half hour, and none in the third.
+  (early, late, kept) = each(
+    ("08:00-08:45", "08:45-09:30", 0),
+    ("08:00-08:45", "08:46-09:30", 1),
+    ("08:00-08:59", "09:00-09:30", 1),
+    ("08:00-09:00", "09:20-09:30", 0),
+  )
+
+  plan = plan_of(
+    [topic("a", [5.0, 1e-30, 0.0], 1.0, 60.0)],
+    [shift("08:30-12:00", [0], 2), shift(early, [0], 1), shift(late, [0], 1)],
+  )
+
+  expect trimmed(plan, Trials { seed: 1, days: 10 }, [2, 1, 1]).roster[0] == kept
+}
+
 test "a topic that nobody knew doesn't keep other agents on" {
   plan = plan_of(
     [topic("a", [50.0], 1.0, 60.0), topic("b", [1.0], 1.0, 60.0)],
@@ -335,7 +352,25 @@ fn model_share(total: Tally) -> F64 { total.prompt_share() else 0.0 }
 
 fn all_but(agents: [Int], at: Int) -> List<Int> { agents[..at] + agents[at + 1..] }
 
+// At some minute, they're the only one on duty for a topic that expects calls in that half hour.
+fn model_is_alone(plan: Plan, agents: [Int], at: Int) -> Bool {
+  for minute in 0..plan.periods * 30 {
+    for known in plan.shifts[agents[at]].topics {
+      if plan.topics[known].calls[minute / 30] == 0.0 { continue }
+      on_duty = agents.filter(agent => {
+        plan.shifts[agent].topics.has(known)
+          and plan.shifts[agent].on_duty.any(span => span.start <= minute * 60_000 < span.end)
+      })
+
+      if on_duty == [agents[at]] { return true }
+    }
+  }
+
+  false
+}
+
 fn model_is_spare(plan: Plan, trials: Trials, agents: [Int], at: Int) -> Bool {
+  if model_is_alone(plan, agents, at) { return false }
   others = all_but(agents, at)
   with_them = model_total(plan, trials, agents, :trial)
   without_them = model_total(plan, trials, others, :trial)
