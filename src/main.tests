@@ -146,6 +146,14 @@ test "a negative number of current agents is bad input" with scenarios {
   })
 }
 
+test "calls that come in a rush get a range that's wide enough to warn" with scenarios {
+  expect_case("rush", "--days 20 --seed 7", 0)
+}
+
+test "each topic's and promise's range goes by its own busiest half hour" with scenarios {
+  expect_case("rush_with_promises", "--days 10", 0)
+}
+
 test "the seed decides the callers" with scenarios {
   with_tool(() => {
     first = run_command("small.json --days 5 --seed 7")

@@ -41,7 +41,7 @@ All day          308.3     216.3        8.7     83.3   28.8%  24.6-33.4%  1566.3
 
 By topic, on an average day
 Topic   Agents  Calls  Answered  Abandoned  Waiting  Prompt   95% range      Wait        95% range
-claims       3  149.5      58.4        7.8     83.3    0.0%    0.0-2.5%  2851.7 s  2689.2-3032.8 s  low
+claims       3  149.5      58.4        7.8     83.3    0.0%    0.0-3.9%  2851.7 s  2689.2-3032.8 s  low
 orders      16  158.8     157.9        0.9      0.0   55.9%  46.3-65.1%   356.1 s    284.1-457.3 s
 
 Prompt   the share of all calls answered within 20 s, marked "low" if it's under the target

@@ -41,7 +41,7 @@ All day          308.3     177.2       11.1    120.0   20.3%  14.4-27.9%  1971.7
 
 By topic, on an average day
 Topic   Agents  Calls  Answered  Abandoned  Waiting  Prompt   95% range      Wait        95% range
-claims       1  149.5      19.7        9.8    120.0    0.0%    0.0-2.5%  3557.9 s  3447.2-3675.5 s  low
+claims       1  149.5      19.7        9.8    120.0    0.0%    0.0-3.9%  3557.9 s  3447.2-3675.5 s  low
 orders      13  158.8     157.5        1.3      0.0   39.4%  26.8-53.8%   478.4 s    344.3-687.5 s
 
 Prompt   the share of all calls answered within 20 s, marked "low" if it's under the target
