@@ -1,3 +1,4 @@
+import random
 import ./floor { Ending }
 import ./plan { Amount, CallBack, Promise, Topic }
 import ./samples { plan_of, shift, topic }
@@ -175,6 +176,79 @@ test "a report counts each call under every promise that covers it" {
   }
 }
 
+// Each topic has rushes and lulls of its own, and may be so quiet that some days have no calls.
+fn uneven_plan(edit rng: random.Rng) -> Plan {
+  periods = rng.between(1, 6)
+  topics = ["a", "b"].map(name => {
+    calls: List<Amount> = List.filled_by(periods, _ => [0.0, 0.0, 0.4, 3.0, 60.0][rng.below(5)])
+    habit = CallBack { percent: [0, 50][rng.below(2)], after_seconds: 900.0 }
+    Topic { ..topic(name, calls, 60.0, 30.0), call_back: habit }
+  })
+
+  Plan { ..plan_of(topics, [shift("08:00-11:00", [0, 1], 20)]), promises: with_promises().promises }
+}
+
+// The largest fraction of the calls expected on these topics that's in one half hour.
+fn largest_fraction(topics: [Topic]) -> F64 {
+  var all = 0.0, most = 0.0
+  for period in 0..topics[0].calls.size {
+    var calls = 0.0
+    for each_topic in topics { calls += each_topic.calls[period] }
+    (all, most) = (all + calls, max(most, calls))
+  }
+
+  most / all
+}
+
+// Adds one more half hour to a row's calls, with this fraction of a day's, and expects its range to
+// hold the share whether none of them count or all do.
+fn expect_room(service: Service, days: [Log], fraction: F64, belongs: fn(Call) -> Bool) {
+  days_with_calls = days.count(log => log.any(((call, _)) => belongs(call)))
+  expect (service.prompt_range() is none) == (days_with_calls < 2)
+  Range { low, high } = service.prompt_range() else return
+  (counted, calls) = (F64(service.total.prompt), F64(service.total.calls))
+  more = calls / F64(days_with_calls) * fraction
+
+  // The margin is for the rounding of floats.
+  expect low <= counted / (calls + more) + 1e-12
+  expect high >= (counted + more) / (calls + more) - 1e-12
+}
+
+test "every range for a share has room for one more of its busiest half hours" (seed: Int) {
+  var rng = random.new(seed)
+  (plan, trials) = (uneven_plan(edit rng), Trials { seed, days: rng.between(2, 12) })
+  roster: Roster = [Size([0, 2, 20][rng.below(3)])]
+  days = List.filled_by(trials.days, index => played(plan, roster, trials.report_day(plan, index)))
+  results = trials.measure(plan, roster)
+  expect_room(results.whole_day, days, largest_fraction(plan.topics), _ => true)
+  for index, service in results.by_topic {
+    expect_room(service, days, largest_fraction([plan.topics[index]]), call => call.topic == index)
+  }
+
+  for index, service in results.by_period {
+    expect_room(service, days, 1.0, call => call.arrives / 1_800_000 == index)
+  }
+
+  for index, promise in plan.promises {
+    topics = if promise.topic is some(only) { plan.topics[only..only + 1] } else { plan.topics[..] }
+    fraction = if promise.each_half_hour { 1.0 } else { largest_fraction(topics) }
+    for part, service in results.by_promise[index] {
+      expect_room(service, days.map(log => covered(log, promise, part)), fraction, _ => true)
+    }
+  }
+}
+
+test "the same calls get the same range in every row, however long the lines are open" (seed: Int) {
+  var rng = random.new(seed), calls: List<Amount> = List.filled(rng.between(1, 48), 0.0)
+  rush = rng.below(calls.size)
+  calls[rush] = 50.0
+  plan = Plan { ..center(calls, 60.0, 30.0, 20), promises: [Promise { name: "p", percent: 99 }] }
+  results = Trials { seed, days: 5 }.measure(plan, [20])
+  for service in [results.whole_day, results.by_topic[0], results.by_promise[0][0]] {
+    expect service.prompt_range() == results.by_period[rush].prompt_range()
+  }
+}
+
 test "a trial's shortfall is what the target and each promise's parts lack, over all its days" {
   (plan, trials) = (with_promises(), Trials { seed: 3, days: each(2, 70) })
   day_set = each(DaySet.all)
@@ -309,10 +383,11 @@ test "five good days in a large center don't rule out a bad one" {
 test "each row's range for Prompt holds its long-run share, in centers of every kind" {
   set_time_limit(120s)
   plan = each(
-    center([4.0, 6.0, 2.0], 240.0, 90.0, 2),               // small
-    center([500.0, 740.0], 240.0, 300.0, 112),             // large
-    center([70.0, 70.0, 70.0, 60.0], 1200.0, 1e9, 56),     // with long calls
-    center([200.0, 200.0, 200.0, 200.0], 240.0, 1e9, 24),  // overloaded
+    center([4.0, 6.0, 2.0], 240.0, 90.0, 2),                   // small
+    center([500.0, 740.0], 240.0, 300.0, 112),                 // large
+    center([70.0, 70.0, 70.0, 60.0], 1200.0, 1e9, 56),         // with long calls
+    center([200.0, 200.0, 200.0, 200.0], 240.0, 1e9, 24),      // overloaded
+    center([300.0] + List.filled(15, 5.0), 240.0, 600.0, 50),  // with a rush
   )
 
   everyone: Roster = [Size(plan.shifts[0].available)]
