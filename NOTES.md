@@ -28,6 +28,8 @@
 11. The report names every promise and half hour that was missed.
 12. The line about the current roster gives that roster's own result, on the same callers as the
     verdict.
+13. A range for a share always leaves room for one more of its busiest half hours going wholly badly,
+    or wholly well.
 
 ## Other rules
 - The target is for the whole day. Half hours and topics that fall short are marked, but only fail
@@ -67,6 +69,9 @@
   carries on its step numbers, with the report days' figures once each agent has gone. It's left out
   if nobody was taken off. The rest of the report describes the final roster.
 - A share of prompt calls is rounded down, and a range outward. A range needs calls on two days.
+- For the day, a topic or a whole-day promise, the busiest half hour has the row's mean calls on the
+  days that had any, times the largest fraction of its expected calls that's in one half hour. A
+  row's expected calls are its topic's `calls`, or else those of all topics added together.
 - A range for Wait reaches further up than down, and is left out if nobody waited. It goes by the
   days played, and doesn't allow for a bad day that wasn't seen. README.md gives that limit.
 - In the table of topics, Agents counts everyone on the roster who knows the topic.

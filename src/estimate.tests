@@ -74,7 +74,7 @@ test "a perfect score on a few calls still leaves room for doubt" {
 test "days that all agree leave room for one more half hour that doesn't" {
   // 9 half hours at 30% and one at 0% make 27%, and with one at 100% they make 37%.
   expect shown(of_days(List.filled(9, (3000.0, 10_000))).share_range()) == "0.270 to 0.370"
-  expect shown(of_days(List.filled(3, (30_000.0, 100_000))).share_range(3)) == "0.270 to 0.370"
+  expect shown(of_days(List.filled(3, (30_000.0, 100_000))).share_range(3.0)) == "0.270 to 0.370"
 }
 
 test "a share is inside its range" (days: List<(u8, u8)>) {

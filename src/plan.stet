@@ -102,6 +102,14 @@ pub fn Plan.period_start(self, period: Int) -> ClockTime {
   @opens.plus_minutes(period * clock.minutes_per_period)
 }
 
+// Returns the calls that are expected in each half hour, on one topic or else on them all.
+pub fn Plan.expected_calls(self, topic: Int?) -> List<F64> {
+  List.filled_by(@periods, period => match topic {
+    some(only) => @topics[only].calls[period]
+    none => @topics.sum(each_topic => F64(each_topic.calls[period]))
+  })
+}
+
 // Returns the number of agents who work each shift now.
 pub fn Plan.current_roster(self) -> List<Size> {
   claim result.size == @shifts.size

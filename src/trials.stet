@@ -76,10 +76,23 @@ pub fn Trials.compare(
 
 // How some of the calls fared over the report days.
 pub data Service {
-  half_hours: Int = 1,  // how much of each day it covers
+  half_hours: F64 = 1.0,  // a day's expected calls, divided by its busiest half hour's
   total: Tally = Tally.new(),
   prompt: PerCall = PerCall.new(),
   wait_seconds: PerCall = PerCall.new(),
+}
+
+// Starts on a whole day's calls, on one topic or else on them all.
+fn Service.all_day(plan: Plan, topic: Int?) -> Service {
+  expected = plan.expected_calls(topic)
+  var busiest = 0.0
+  for calls in expected { busiest = max(busiest, calls) }
+
+  // A topic that expects no calls gets none, and so has no range.
+  if busiest == 0.0 { return Service {} }
+
+  // Dividing each one keeps an even day's count exact.
+  Service { half_hours: expected.sum(calls => calls / busiest) }
 }
 
 pub fn Service.prompt_range(self) -> Range? { @prompt.share_range(@half_hours) }
@@ -188,16 +201,15 @@ fn Results.add(edit self, other: Results) {
 
 // Plays a roster on the report days.
 pub fn Trials.measure(self, plan: Plan, roster: [Size]) -> Results {
-  all_day = Service { half_hours: plan.periods }
   half_hours = List.filled(plan.periods, Service {})
   no_days = Results {
-    whole_day: all_day,
+    whole_day: Service.all_day(plan, none),
     by_period: half_hours,
-    by_topic: List.filled(plan.topics.size, all_day),
+    by_topic: List.filled_by(plan.topics.size, topic => Service.all_day(plan, topic)),
     by_promise: plan.promises.map(promise => if promise.each_half_hour {
       half_hours
     } else {
-      [all_day]
+      [Service.all_day(plan, promise.topic)]
     }),
   }
 

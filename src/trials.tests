@@ -81,7 +81,7 @@ fn is_same_range(actual: Range?, expected: Range?) -> Bool {
   is_near(a.low, b.low, 1e-4) and is_near(a.high, b.high, 1e-4)
 }
 
-fn expect_service(service: Service, days: [Log], half_hours: Int, belongs: fn(Call) -> Bool) {
+fn expect_service(service: Service, days: [Log], half_hours: F64, belongs: fn(Call) -> Bool) {
   var all = Log(), prompt = PerCall.new(), wait = PerCall.new()
   for whole_day in days {
     log = whole_day.filter(((call, _)) => belongs(call))
@@ -118,13 +118,20 @@ test "a report counts each call under its topic, and the half hour in which it a
   expect trials.compare(two_topics(), [roster], :report).map(trial => trial.total)
     == [results.whole_day.total]
   expect results.by_topic.size == 2 and results.by_period.size == 3
-  expect_service(results.whole_day, days, 3, _ => true)
+
+  // The busiest half hour expects 20 of the 51 calls, 20 of billing's 38 and 9 of repairs' 13.
+  expect_service(results.whole_day, days, 51.0 / 20.0, _ => true)
   for index, service in results.by_topic {
-    expect_service(service, days, 3, call => call.topic == index)
+    expect_service(service, days, [38.0 / 20.0, 13.0 / 9.0][index], call => call.topic == index)
   }
 
   for index, service in results.by_period {
-    expect_service(service, days, 1, call => index * 30 <= call.arrives / 60_000 < index * 30 + 30)
+    expect_service(
+      service,
+      days,
+      1.0,
+      call => index * 30 <= call.arrives / 60_000 < index * 30 + 30,
+    )
   }
 }
 
@@ -170,7 +177,7 @@ test "a report counts each call under every promise that covers it" {
 
       var share = PerCall.new()
       for log in logs { share.add_day(F64(calls_that_count(log, promise)), log.size) }
-      half_hours = if promise.each_half_hour { 1 } else { 3 }
+      half_hours = [51.0 / 20.0, 38.0 / 20.0, 1.0, 1.0][index]
       expect is_same_range(service.prompt_range(), share.share_range(half_hours))
     }
   }
@@ -236,6 +243,11 @@ test "every range for a share has room for one more of its busiest half hours" (
       expect_room(service, days.map(log => covered(log, promise, part)), fraction, _ => true)
     }
   }
+}
+
+test "an even day counts each of its half hours exactly, whatever their size" {
+  plan = center(List.filled(8, Amount(each(0.1, 5e-324, 1e5))), 60.0, 30.0, 1)
+  expect Service.all_day(plan, none).half_hours == 8.0
 }
 
 test "the same calls get the same range in every row, however long the lines are open" (seed: Int) {
