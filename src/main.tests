@@ -98,6 +98,14 @@ test "a promise that can't be kept fails, with each half hour named" with scenar
   expect_case("promise_missed", "--days 20", 1)
 }
 
+test "a promised half hour that expects calls but had none is untested, and kept" with scenarios {
+  expect_case("promise_untested", "", 0)
+}
+
+test "untested rows join a promise's others, unless no calls are expected" with scenarios {
+  expect_case("promises_untested_and_missed", "--days 10", 1)
+}
+
 test "a roster that keeps its promises but misses the target fails" with scenarios {
   expect_case("promises_kept_target_missed", "--days 20", 1)
 }
