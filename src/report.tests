@@ -1,4 +1,5 @@
-import ./plan { Shift }
+import random
+import ./plan { Amount, Shift, Topic }
 import ./samples { plan_of, shift, tally_of, topic, with_current }
 import ./trials { Results }
 
@@ -430,4 +431,65 @@ test "the printed roster is the current one, changed by just the printed steps" 
   }
 
   expect table_rows(report, "Roster") == expected
+}
+
+// Half hours may expect no calls, or so few that they often get none. The lines may open late at
+// night, so that the order from opening isn't the clock's.
+fn sparse_plan(edit rng: random.Rng) -> Plan {
+  topics = ["a", "b"].map(name => {
+    calls: List<Amount> = List.filled_by(3, _ => [0.0, 0.0, 1e-300, 0.2, 8.0][rng.below(5)])
+    topic(name, calls, 200.0, 60.0)
+  })
+
+  promises = List.filled_by(3, index => {
+    var promise = Promise { name: "p{index}", percent: 70, each_half_hour: rng.below(3) > 0 }
+    if rng.below(3) > 0 { promise.topic = rng.below(2) }
+    promise
+  })
+
+  opens = clock.ClockTime { minute: [8 * 60, 23 * 60][rng.below(2)] }
+  Plan { ..plan_of(topics, [shift("08:00-09:00", [0, 1], Size(rng.below(4)))]), opens, promises }
+}
+
+fn is_expected(plan: Plan, promise: Promise, part: Int) -> Bool {
+  for index, Topic { calls, .. } in plan.topics {
+    if promise.topic is some(only) and only != index { continue }
+    for period, expected in calls {
+      if expected > 0.0 and (period == part or not promise.each_half_hour) { return true }
+    }
+  }
+
+  false
+}
+
+test "a promise is marked untested just where it expected calls and had none" (seed: Int) {
+  var rng = random.new(seed)
+  (plan, trials) = (sparse_plan(edit rng), Trials { seed, days: 3 })
+  staffing = search.staff(plan, trials, _ => {})
+  printed = table_rows(render(plan, trials, staffing).replace("All day", "day"), "Promises")
+  for index, promise in plan.promises {
+    parts = staffing.results.by_promise[index]
+    periods = List.filled_by(parts.size, part => {
+      if promise.each_half_hour { "{plan.period_start(part)}" } else { "day" }
+    })
+
+    var untested = List<Row>()
+    for part, service in parts {
+      if service.total.calls == 0 and is_expected(plan, promise, part) {
+        untested.push([promise.name, periods[part], "70%", "-", "-", "untested"])
+      }
+    }
+
+    rows = printed.filter(cells => cells[0] == promise.name)
+    expect rows.filter(cells => cells.has("untested")) == untested
+
+    // They don't take the place of the rows that had calls, and all are in order from opening.
+    with_calls = parts_to_show(promise, parts).map(part => periods[part])
+    shown = periods.filter(at => with_calls.has(at) or untested.any(cells => cells[1] == at))
+    if shown.is_empty() {
+      expect rows.map(cells => cells.join(" ")) == ["{promise.name} day 70% - -"]
+    } else {
+      expect rows.map(cells => cells[1]) == shown
+    }
+  }
 }
