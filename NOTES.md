@@ -25,7 +25,8 @@
    expects calls and had someone.
 10. The printed roster is the current one, changed by just the steps that the report lists, and the
     verdict is that roster's own.
-11. The report names every promise and half hour that was missed.
+11. The report names every promise and half hour that was missed, and every promised half hour that
+    expects calls but had none.
 12. The line about the current roster gives that roster's own result, on the same callers as the
     verdict.
 13. A range for a share always leaves room for one more of its busiest half hours going wholly badly,
@@ -99,7 +100,11 @@ With promises:
 - In "Promises kept", a half-hourly promise counts once, and only if no half hour was missed.
 - In the table of promises, a half-hourly one has a row for each half hour missed, in order from
   opening. If none was, it shows its lowest half hour with calls, by exact shares, and the earliest on
-  a tie. One with no calls at all shows "All day" and dashes.
+  a tie.
+- Each of its half hours that expects calls, but had none on the report's days, has a row of dashes
+  marked "untested". Those join its other rows, in order from opening. A whole-day promise that
+  expects calls but had none is "untested" too. Expected calls are the same as for a range.
+- A promise with no other row shows "All day" and dashes, with no mark.
 - A kept row is "narrow" if its printed range includes the percent promised, even at one end. A row
   with calls on only one day has no range, so it's never "narrow".
 

@@ -110,6 +110,14 @@ pub fn Plan.expected_calls(self, topic: Int?) -> List<F64> {
   })
 }
 
+// Says whether any calls are expected in a half hour, on one topic or else on them all.
+pub fn Plan.expects_calls(self, topic: Int?, period: Int) -> Bool {
+  match topic {
+    some(only) => @topics[only].calls[period] > 0.0
+    none => @topics.any(each_topic => each_topic.calls[period] > 0.0)
+  }
+}
+
 // Returns the number of agents who work each shift now.
 pub fn Plan.current_roster(self) -> List<Size> {
   claim result.size == @shifts.size

@@ -91,11 +91,14 @@ fn promise_table(plan: Plan, by_promise: [List<Service>]) -> Text {
   var rows: List<Row> = [["Promise", "Period", "Promised", "Reached", "95% range"]]
   for index, promise in plan.promises {
     parts = by_promise[index]
-    shown = parts_to_show(promise, parts)
+    untested = untested_parts(plan, promise, parts)
+    shown = (parts_to_show(promise, parts) + untested).sorted()
     if shown.is_empty() { rows.push(promise_row(promise, "All day", Service {})) }
     for part in shown {
       period = if promise.each_half_hour { "{plan.period_start(part)}" } else { "All day" }
-      rows.push(promise_row(promise, period, parts[part]))
+      var cells = promise_row(promise, period, parts[part])
+      if untested.has(part) { cells.push("untested") }
+      rows.push(cells)
     }
   }
 
@@ -118,6 +121,37 @@ fn parts_to_show(promise: Promise, parts: [Service]) -> List<Int> {
   }
 
   if missed.is_empty() and lowest is some(part) { [part] } else { missed }
+}
+
+spec fn is_expected(plan: Plan, promise: Promise, part: Int) -> Bool {
+  any index, topic in plan.topics {
+    (promise.topic is none or promise.topic == index) and any period, calls in topic.calls {
+      calls > 0.0 and if promise.each_half_hour { period == part } else { period < plan.periods }
+    }
+  }
+}
+
+// Lists the positions of the parts that expect calls but had none.
+fn untested_parts(plan: Plan, promise: Promise, parts: [Service]) -> List<Int> {
+  claim every part, service in parts {
+    result.has(part) == (service.total.calls == 0 and is_expected(plan, promise, part))
+  }
+
+  var untested = List<Int>()
+  for part, service in parts {
+    if service.total.calls == 0 and expects_calls(plan, promise, part) { untested.push(part) }
+  }
+
+  untested
+}
+
+fn expects_calls(plan: Plan, promise: Promise, part: Int) -> Bool {
+  if promise.each_half_hour { return plan.expects_calls(promise.topic, part) }
+  for period in 0..plan.periods {
+    if plan.expects_calls(promise.topic, period) { return true }
+  }
+
+  false
 }
 
 fn promise_row(promise: Promise, period: Str, service: Service) -> Row {

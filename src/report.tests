@@ -266,9 +266,11 @@ test "promises are listed in the plan's order, with each half hour missed, or el
     Promise { name: "bold", percent: 78.13 },
     Promise { ..steady, name: "quiet" },
     Promise { name: "silent", percent: 100 },
+    Promise { ..steady, name: "unused", topic: 1 },
   ]
 
-  night = Plan { ..morning([]), opens: clock.ClockTime { minute: 23 * 60 }, promises }
+  topics = morning([]).topics + [topic("old", [0.0, 0.0, 0.0], 180.0, 60.0)]
+  night = Plan { ..morning([]), opens: clock.ClockTime { minute: 23 * 60 }, topics, promises }
   half_hours = half_hours_of([(39, 25), (40, 24), (32, 32)])
   all_day = four_days_of(tally_of(200, 56), 2)
   no_calls = half_hours_of([(0, 0), (0, 0), (0, 0)])
@@ -279,6 +281,7 @@ test "promises are listed in the plan's order, with each half hour missed, or el
     [all_day],
     no_calls,
     [Service {}],
+    no_calls,
   ]
   expect promise_table(night, by_promise) == """
     Promises
@@ -288,8 +291,10 @@ test "promises are listed in the plan's order, with each half hour missed, or el
     answered  All day       70%   78.12%  69.4-82.0%  narrow
     modest    00:00         10%   50.00%  40.0-60.0%
     bold      All day    78.13%   78.12%  69.4-82.0%  missed
-    quiet     All day     62.5%        -           -
-    silent    All day      100%        -           -\n
+    quiet     23:00       62.5%        -           -  untested
+    quiet     00:00       62.5%        -           -  untested
+    silent    All day      100%        -           -  untested
+    unused    All day     62.5%        -           -\n
     """
 }
 
@@ -451,7 +456,7 @@ fn sparse_plan(edit rng: random.Rng) -> Plan {
   Plan { ..plan_of(topics, [shift("08:00-09:00", [0, 1], Size(rng.below(4)))]), opens, promises }
 }
 
-fn is_expected(plan: Plan, promise: Promise, part: Int) -> Bool {
+fn model_expects_calls(plan: Plan, promise: Promise, part: Int) -> Bool {
   for index, Topic { calls, .. } in plan.topics {
     if promise.topic is some(only) and only != index { continue }
     for period, expected in calls {
@@ -475,7 +480,7 @@ test "a promise is marked untested just where it expected calls and had none" (s
 
     var untested = List<Row>()
     for part, service in parts {
-      if service.total.calls == 0 and is_expected(plan, promise, part) {
+      if service.total.calls == 0 and model_expects_calls(plan, promise, part) {
         untested.push([promise.name, periods[part], "70%", "-", "-", "untested"])
       }
     }
