@@ -1,6 +1,6 @@
 FAILING: 56.03% of calls were answered within 20 s. The target is 80%.
 The 95% confidence range is 51.9-60.1%.
-Adding more of the available shifts didn't raise the share.
+Adding more of the available shifts didn't lead to a pass.
 In 20 days (seed 1) there were 1,747 calls: 1,179 answered, 564 abandoned and 4 still waiting.
 The current roster (1 agent, 1.5 hours a day) fails at 0.00%.
 

@@ -1,6 +1,6 @@
 FAILING: 73.52% of calls were answered within 20 s. The target is 99%.
 The 95% confidence range is 49.7-88.7%.
-Adding more of the available shifts didn't raise the share.
+Adding more of the available shifts didn't lead to a pass.
 In 5 days (seed 6) there were 34 calls: 26 answered, 8 abandoned and 0 still waiting.
 
 Roster: 3 agents, 4.5 hours a day
