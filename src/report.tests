@@ -498,3 +498,33 @@ test "a promise is marked untested just where it expected calls and had none" (s
     }
   }
 }
+
+test "a failing report's reason is true of the printed roster, on the report's own days" {
+  has_promises = each(false, true)
+  var reasons = Set<Text>()
+  for seed in 0..300 {
+    var rng = random.new(seed), plan = sparse_plan(edit rng)
+    plan.shifts[0].available = rng.below(9)
+    if not has_promises { plan.promises = [] }
+    trials = Trials { seed, days: 3 }
+    staffing = search.staff(plan, trials, _ => {})
+    if staffing.results.meets(plan) { continue }
+
+    // The reason comes just before the count of calls.
+    lines = render(plan, trials, staffing).lines()
+    reason = lines[(lines.find_where(line => line.starts_with("In ")) else panic("it's there")) - 1]
+    has_more = staffing.roster[0] < plan.shifts[0].available
+    one_more = trials.measure(plan, [Size(staffing.roster[0] + 1)])
+    reasons.add(reason)
+    expect match reason {
+      "There are no more agents to add." => not has_more
+      "Adding more of the available shifts didn't lead to a pass." =>
+        has_more and not one_more.meets(plan)
+      "Adding more of the available shifts didn't raise the share." =>
+        has_more and not staffing.results.whole_day.total.has_lower_share(one_more.whole_day.total)
+      else => panic("say here what this reason means: {reason}")
+    }
+  }
+
+  expect reasons.size == 2
+}
