@@ -52,6 +52,8 @@
   equal shares are ranked by less waiting, then shorter hours, then the plan's order.
 - A shift that only shortens waits may be added on the way to a pass. If there's no pass, a roster
   without promises is cut back to the last step that set a new best share in its trial.
+- With or without promises, a failing report says "Adding more of the available shifts didn't lead
+  to a pass." If every available agent is on its roster, it says "There are no more agents to add."
 - Spare agents are taken off a passing roster one at a time, and a failing one is left as it is. An
   agent is spare if all of these hold without them, and that's judged afresh after each one goes:
   - The roster still passes on the report's days.

@@ -78,8 +78,7 @@ fn current_line(plan: Plan, results: Results) -> Text {
 fn obstacle(plan: Plan, roster: [Size]) -> Text {
   for index, shift in plan.shifts {
     if roster[index] < shift.available {
-      gain = if plan.promises.is_empty() { "raise the share" } else { "lead to a pass" }
-      return "Adding more of the available shifts didn't {gain}.\n"
+      return "Adding more of the available shifts didn't lead to a pass.\n"
     }
   }
 

@@ -182,11 +182,11 @@ test "a failing roster says why it went no further" {
   expect short.contains("Roster: 1 agent, 1.5 hours a day")
 
   uncovered = report_on(morning([shift("09:00-09:30", [0], 99)]))
-  expect uncovered.starts_with("FAILING") and uncovered.contains("didn't raise the share")
+  expect uncovered.starts_with("FAILING") and uncovered.contains("didn't lead to a pass")
   expect row(uncovered, "08:00").last() == "low"
 
   one_left = morning([shift("08:00-08:30", [0], 0), shift("09:00-09:30", [0], 2)])
-  expect obstacle(one_left, [0, 1]).contains("didn't raise the share")
+  expect obstacle(one_left, [0, 1]).contains("didn't lead to a pass")
   expect obstacle(one_left, [0, 2]).contains("no more agents")
 
   expect report_on(morning([])).contains("Roster: nobody")
@@ -195,7 +195,7 @@ test "a failing roster says why it went no further" {
 test "shifts may have any number of agents available, and unused ones aren't listed" {
   endless = Shift { ..shift("09:00-09:30", [0], 0), available: Int.max_value() }
   report = report_on(morning([endless, Shift { ..endless, name: "spare" }]))
-  expect report.contains("didn't raise the share") and not report.contains("spare")
+  expect report.contains("didn't lead to a pass") and not report.contains("spare")
 }
 
 test "a result that could go either way says so" {
@@ -520,8 +520,6 @@ test "a failing report's reason is true of the printed roster, on the report's o
       "There are no more agents to add." => not has_more
       "Adding more of the available shifts didn't lead to a pass." =>
         has_more and not one_more.meets(plan)
-      "Adding more of the available shifts didn't raise the share." =>
-        has_more and not staffing.results.whole_day.total.has_lower_share(one_more.whole_day.total)
       else => panic("say here what this reason means: {reason}")
     }
   }
