@@ -154,6 +154,18 @@ test "a negative number of current agents is bad input" with scenarios {
   })
 }
 
+test "a plan may have 10,000 current agents" with scenarios {
+  expect_case("current_most", "--days 2", 1)
+}
+
+test "more current agents than that is bad input" with scenarios {
+  input = case_file("current_most.json").replace("4000", each("4001", "72057594037927936"))
+  with_tool(() => {
+    expect run_command("- --days 2", input: input)
+      == refusal(`-: "current" adds up to more than the limit of 10,000 agents`)
+  })
+}
+
 test "calls that come in a rush get a range that's wide enough to warn" with scenarios {
   expect_case("rush", "--days 20 --seed 7", 0)
 }
