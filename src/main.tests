@@ -210,3 +210,52 @@ test "bad input exits with 2, and prints no report" with scenarios {
     expect run.exit_code == 2 and run.stdout == ""
   })
 }
+
+const digits = ascii_set("0123456789")
+
+// A plan that has every field, with a # before each number.
+const all_numbers = """
+  \{
+    "opens": "09:00",
+    "target": \{ "percent": #80, "within_seconds": #20 },
+    "topics": [
+      \{
+        "name": "help", "calls": [#12], "handling_seconds": #180, "patience_seconds": #60,
+        "call_back": \{ "percent": #30, "after_seconds": #300 }
+      }
+    ],
+    "shifts": [
+      \{ "name": "day", "hours": ["09:00-09:30"], "topics": ["help"], "available": #9, "current": #1 }
+    ],
+    "promises": [\{ "name": "quick", "percent": #70, "within_seconds": #40 }]
+  }
+  """
+
+test "whichever two of a plan's numbers are huge, it gets a report or a refusal" with scenarios {
+  huge = each("1000000000000", "72057594037927936", "9223372036854775807")
+  pieces = all_numbers.split('#').list()
+  with_tool(() => {
+    for second in 1..pieces.size {
+      for first in 1..=second {
+        input = List
+          .filled_by(pieces.size, at => {
+            piece = pieces[at]
+            if at == first or at == second {
+              huge + piece[piece.skip(0, digits)..]
+            } else {
+              Text(piece)
+            }
+          })
+          .join("")
+
+        run = run_command("- --days 2", input: input)
+        expect match run.exit_code {
+          0 => run.stdout.starts_with("PASSING")
+          1 => run.stdout.starts_with("FAILING")
+          2 => run.stdout == "" and run.stderr.starts_with("staffing: -: ")
+          else => false
+        }
+      }
+    }
+  })
+}

@@ -134,6 +134,9 @@ pub data Mistake { message: Text }
 fn mistake(take message: Text) -> Mistake { Mistake { message } }
 
 pub fn parse(source: [u8]) -> Plan fails Mistake {
+  // The search starts with no more agents than this, however they're spread over the shifts.
+  claim if succeeds { result.shifts.sum(shift => shift.current) <= 10_000 }
+
   file = json.decode_strict<PlanFile>(source) catch e { fail mistake("{e}") }
   check_distinct("the list of topics", file.topics.map(topic => topic.name))
   check_distinct("the list of shifts", file.shifts.map(shift => shift.name))

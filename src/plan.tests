@@ -162,3 +162,32 @@ test "a shift can't have more current agents than are available" {
   expect complaint(`"available": 0`, `"available": 0, "current": 1`)
     == `shift "late" has 1 current agent, but only 0 available`
 }
+
+// A plan with this many current agents on each shift, all of whom are available.
+fn with_current_agents(counts: [Int]) -> Text {
+  shifts = List.filled_by(counts.size, at => {
+    `{ "hours": ["08:00-09:00"], "topics": ["billing"], `
+      + "\"name\": \"{at}\", \"available\": {counts[at]}, \"current\": {counts[at]} },"
+  })
+
+  sample.replace(`"shifts": [`, `"shifts": [` + shifts.join(""))
+}
+
+const too_many = Mistake { message: `"current" adds up to more than the limit of 10,000 agents` }
+
+type Share = Int where 0 <= it <= 2500
+
+test "a plan may have just 10,000 current agents, however they're spread" (
+  some_shifts: [Share; 4],
+) {
+  rest = 10_000 - some_shifts.sum()
+  counts: List<Int> = some_shifts.map(count => Int(count))
+  expect parse(with_current_agents(counts + [rest])).current_roster().sum() == 10_000
+  expect parse(with_current_agents(counts + [rest + 1])) fails too_many
+}
+
+test "the limit is named for a huge number, even one that overflows a sum or isn't available" {
+  count = each(10_001, 1 << 56, Int.max_value())
+  expect parse(with_current_agents(List.filled(each(1, 2, 256), count))) fails too_many
+  expect complaint(`"available": 3`, "\"available\": 3, \"current\": {count}") == too_many.message
+}
