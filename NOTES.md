@@ -1,13 +1,7 @@
 # Notes
 
 ## Open questions about the spec
-- May a shift's `current` be more than its `available`? The ticket allows any whole number, but rule
-  7 says that no shift gets more agents than it has. The rule is kept, so such a plan is bad input.
-- Should current agents be safe from being taken off? The ticket only says that nothing is added to
-  a current roster that passes. Rule 8 is kept, so those who are spare go.
-- Should `current` have a limit? The ticket gives none, so only a number above 2^56 is refused as too
-  large. But every agent takes memory and each spare one is a step, so a plan with millions, both
-  current and available, may never finish, and one with billions runs out of memory.
+None.
 
 ## Rules that must always hold
 1. Every call ends as answered, abandoned or still waiting, and is counted once.
@@ -111,7 +105,9 @@ With promises:
   with calls on only one day has no range, so it's never "narrow".
 
 With a current roster, which a plan has if any shift's `current` is above 0:
-- A shift's `available` includes its current agents.
+- A shift's `available` includes its current agents, so a `current` above it is bad input.
+- More than 10,000 current agents in all is bad input. The message gives the limit, and names the
+  `current` that takes the plan over it. A number too long for 64 bits is just "out of range".
 - The search starts from the current roster, and adds nothing if that passes on the report's days.
 - A failing roster is cut back no further than the current one, so it keeps every current agent.
 - Current agents can be spare, by the same test and in the same order as those who were added.

@@ -162,7 +162,7 @@ test "more current agents than that is bad input" with scenarios {
   input = case_file("current_most.json").replace("4000", each("4001", "72057594037927936"))
   with_tool(() => {
     expect run_command("- --days 2", input: input)
-      == refusal(`-: "current" adds up to more than the limit of 10,000 agents`)
+      == refusal(`-: "shifts[1].current": takes the plan over the limit of 10,000 current agents`)
   })
 }
 

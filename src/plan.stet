@@ -7,6 +7,9 @@ import ./clock { ClockTime, Hours, Spans }
 // A day's callers are held in memory while it's played.
 const max_calls_per_day = 1_000_000
 
+// Each agent takes memory, and each spare one is a step of the search.
+const max_current_agents = 10_000
+
 type Name = Text where not it.is_blank(), "can't be blank"
 pub type Amount = F64 where 0.0 <= it <= F64.max_value(), "must be 0 or more"
 type PositiveAmount = F64 where 0.0 < it <= F64.max_value(), "must be more than 0"
@@ -43,12 +46,15 @@ pub data Topic {
 
 type AgentCount = Int where it >= 0, "must be 0 or more"
 
+// The upper limit is on all the shifts together, so check_current gives it.
+type CurrentCount = Int where it >= 0, "must be at least 0, and not too large"
+
 data ShiftEntry {
   name: Name,
   hours: List<Hours>,
   topics: List<Text>,
   available: AgentCount,
-  current: Size = 0,
+  current: CurrentCount = 0,
 }
 
 data PromiseEntry {
@@ -143,6 +149,7 @@ pub fn parse(source: [u8]) -> Plan fails Mistake {
   check_distinct("the list of promises", file.promises.map(promise => promise.name))
   periods = count_periods(file.topics)
   check_volume(file.topics)
+  check_current(file.shifts)
   shifts = file.shifts.map(entry => resolve_shift(entry, file, periods))
   promises = file.promises.map(entry => resolve_promise(entry, file.topics))
   Plan { opens: file.opens, periods, target: file.target, topics: file.topics, shifts, promises }
@@ -181,6 +188,22 @@ fn check_volume(topics: [Topic]) {
   if total == 0.0 { fail mistake("no calls are expected") }
   if total > F64(max_calls_per_day) {
     fail mistake("more than {max_calls_per_day.with_commas()} calls are expected in a day")
+  }
+}
+
+fn check_current(shifts: [ShiftEntry]) {
+  claim succeeds == (shifts.sum(shift => shift.current) <= 10_000)
+
+  var total = 0
+  for index, shift in shifts {
+    if shift.current > max_current_agents - total {
+      fail mistake(
+        "\"shifts[{index}].current\": takes the plan over the limit of "
+          + "{max_current_agents.with_commas()} current agents"
+      )
+    }
+
+    total += shift.current
   }
 }
 

@@ -173,7 +173,9 @@ fn with_current_agents(counts: [Int]) -> Text {
   sample.replace(`"shifts": [`, `"shifts": [` + shifts.join(""))
 }
 
-const too_many = Mistake { message: `"current" adds up to more than the limit of 10,000 agents` }
+fn too_many(shift: Int) -> Text {
+  "\"shifts[{shift}].current\": takes the plan over the limit of 10,000 current agents"
+}
 
 type Share = Int where 0 <= it <= 2500
 
@@ -183,11 +185,12 @@ test "a plan may have just 10,000 current agents, however they're spread" (
   rest = 10_000 - some_shifts.sum()
   counts: List<Int> = some_shifts.map(count => Int(count))
   expect parse(with_current_agents(counts + [rest])).current_roster().sum() == 10_000
-  expect parse(with_current_agents(counts + [rest + 1])) fails too_many
+  expect parse(with_current_agents(counts + [rest + 1])) fails Mistake { message: too_many(4) }
 }
 
 test "the limit is named for a huge number, even one that overflows a sum or isn't available" {
   count = each(10_001, 1 << 56, Int.max_value())
-  expect parse(with_current_agents(List.filled(each(1, 2, 256), count))) fails too_many
-  expect complaint(`"available": 3`, "\"available\": 3, \"current\": {count}") == too_many.message
+  counts = [1] + List.filled(each(1, 2, 256), count)
+  expect parse(with_current_agents(counts)) fails Mistake { message: too_many(1) }
+  expect complaint(`"available": 3`, "\"available\": 3, \"current\": {count}") == too_many(0)
 }
