@@ -43,9 +43,19 @@ fn is_deserted(plan: Plan, roster: [Size], topic: Int, span: Span) -> Bool {
     is_expected_at(plan, topic, time) and not has_someone_at(plan, roster, topic, time)
   }
 
+  var time = span.start
   for period, expected in plan.topics[topic].calls {
+    invariant time >= span.start and every earlier in span.start..time {
+      if is_expected_at(plan, topic, earlier) { has_someone_at(plan, roster, topic, earlier) }
+    }
+
+    invariant every done in 0..period {
+      if plan.topics[topic].calls[done] > 0.0 { time >= min(span.end, (done + 1) * 1_800_000) }
+    }
+
+    if time >= span.end { break }
     if expected == 0.0 { continue }
-    var time = max(span.start, period * clock.ms_per_period)
+    time = max(time, period * clock.ms_per_period)
     while time < min(span.end, (period + 1) * clock.ms_per_period) {
       time = staffed_until(plan, roster, topic, time) else return true
     }
@@ -54,19 +64,21 @@ fn is_deserted(plan: Plan, roster: [Size], topic: Int, span: Span) -> Bool {
   false
 }
 
-// Finds someone who knows the topic and is on duty at this time, and returns when they next stop.
+// Of those who know the topic and are on duty at this time, returns when the last one stops.
 fn staffed_until(plan: Plan, roster: [Size], topic: Int, time: Int) -> Int? {
   claim (result is not none) == has_someone_at(plan, roster, topic, time)
   claim if result is some(end) {
     time < end and every later in time..end { has_someone_at(plan, roster, topic, later) }
   }
 
+  var until = time
   for index, shift in plan.shifts {
-    if roster[index] == 0 or not shift.topics.has(topic) { continue }
     for span in shift.on_duty {
-      if span.start <= time < span.end { return span.end }
+      if span.start <= time and until < span.end and roster[index] > 0 and shift.topics.has(topic) {
+        until = span.end
+      }
     }
   }
 
-  none
+  if until > time { until } else { none }
 }
