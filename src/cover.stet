@@ -45,10 +45,12 @@ fn is_deserted(plan: Plan, roster: [Size], topic: Int, span: Span) -> Bool {
 
   var time = span.start
   for period, expected in plan.topics[topic].calls {
+    // There's no gap before this time,
     invariant time >= span.start and every earlier in span.start..time {
       if is_expected_at(plan, topic, earlier) { has_someone_at(plan, roster, topic, earlier) }
     }
 
+    // and it's past all of the span's earlier half hours that expect calls.
     invariant every done in 0..period {
       if plan.topics[topic].calls[done] > 0.0 { time >= min(span.end, (done + 1) * 1_800_000) }
     }
