@@ -92,7 +92,7 @@ run "a million calls a day, from 1,998 agents" 2 1
 grep -q '^The current roster (1,998 agents, 15984\.0 hours a day) fails' report
 
 # The most current agents that a plan may have. No half hour is left with nobody on duty.
-plan 48 2 3 3334 | with_current 3333 | sed 's/"current": 3333/"current": 3334/' > plan.json
+plan 96 2 3 3334 | with_current 3333 | sed 's/"current": 3333/"current": 3334/' > plan.json
 run "10,000 current agents, nearly all spare" 2 0
 grep -q '^The current roster (10,000 agents, 80000\.0 hours a day) passes' report
 [ "$(grep -c '^[0-9][0-9]:[03]0  *0\.0 ' report)" = 0 ]
