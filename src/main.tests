@@ -5,7 +5,7 @@ import ./samples
 
 const weekday: [u8] = embed "../examples/weekday.json"
 
-// Plans, each in NAME.json, and the whole report that the owner expects for it, in NAME.txt.
+// The owner's plans, each in NAME.json. Unless it's refused, its whole report is in NAME.txt.
 const cases = embed "cases/"
 
 const small = """
@@ -41,6 +41,12 @@ fn expect_case(name: Str, options: Str, exit_code: Int) {
 
 fn refusal(message: Str) -> CommandResult {
   CommandResult { exit_code: 2, stderr: "staffing: {message}\n" }
+}
+
+fn expect_refusal(name: Str, options: Str, message: Str) {
+  with_tool(() => {
+    expect run_command("- {options}", input: case_file("{name}.json")) == refusal(message)
+  })
 }
 
 test "a roster that meets the target exits with 0" with scenarios {
@@ -124,10 +130,8 @@ test "an empty list of promises changes nothing" with scenarios {
 }
 
 test "a promise on an unknown topic is bad input" with scenarios {
-  with_tool(() => {
-    expect run_command("-", input: case_file("promise_unknown_topic.json"))
-      == refusal(`-: promise "quick sales" has the unknown topic "refunds"`)
-  })
+  message = `-: promise "quick sales" has the unknown topic "refunds"`
+  expect_refusal("promise_unknown_topic", "", message)
 }
 
 test "shifts are added to a current roster that misses the target or a promise" with scenarios {
@@ -148,10 +152,8 @@ test "a current roster of nobody changes nothing" with scenarios {
 }
 
 test "a negative number of current agents is bad input" with scenarios {
-  with_tool(() => {
-    expect run_command("- --days 20", input: case_file("current_negative.json"))
-      == refusal(`-: "shifts[1].current": must be at least 0, and not too large`)
-  })
+  message = `-: "shifts[1].current": must be at least 0, and not too large`
+  expect_refusal("current_negative", "--days 20", message)
 }
 
 test "a plan may have 10,000 current agents" with scenarios {
@@ -172,6 +174,40 @@ test "calls that come in a rush get a range that's wide enough to warn" with sce
 
 test "each topic's and promise's range goes by its own busiest half hour" with scenarios {
   expect_case("rush_with_promises", "--days 10", 0)
+}
+
+test "the lines and the shifts may run past midnight" with scenarios {
+  expect_case("past_midnight", "--days 10 --seed 3", 0)
+}
+
+test "a topic that expects calls keeps someone who knows it, whatever their hours" with scenarios {
+  expect_case("known_but_off_duty", "--days 10", 0)
+}
+
+test "a topic that no shift knows only shows in the table of topics" with scenarios {
+  expect_case("topic_without_shift", "--days 10", 1)
+}
+
+test "with nobody available, the roster is empty and fails" with scenarios {
+  expect_case("nobody_available", "--days 5", 1)
+}
+
+test "calls on just one day give a verdict, but no ranges" with scenarios {
+  expect_case("calls_on_one_day", "--days 2 --seed 4", 0)
+}
+
+test "if nobody calls, there's no verdict" with scenarios {
+  expect_refusal("nobody_called", "--days 5", "nobody called in 5 days, so try a larger --days")
+}
+
+test "more current agents than are available is bad input" with scenarios {
+  message = `-: shift "desk" has 3 current agents, but only 2 available`
+  expect_refusal("current_above_available", "--days 5", message)
+}
+
+test "hours that overlap after midnight are bad input" with scenarios {
+  message = `-: shift "night" has hours that overlap: 22:00-06:00 and 05:30-07:00`
+  expect_refusal("overlapping_hours", "--days 5", message)
 }
 
 test "the seed decides the callers" with scenarios {
