@@ -1,12 +1,8 @@
 import ./plan { CallBack }
-import ./samples { plan_of, topic }
+import ./samples { is_near, plan_of, topic }
 
 fn two_topics() -> Plan {
   plan_of([topic("a", [40.0, 0.0, 0.5], 200.0, 60.0), topic("b", [10.0, 30.0, 0.0], 50.0, 0.0)], [])
-}
-
-fn is_near(actual: F64, expected: F64, tolerance: F64) -> Bool {
-  (actual - expected).abs() <= tolerance
 }
 
 fn mean_seconds(calls: [Call], ms: fn(Call) -> Int) -> F64 {

@@ -2,15 +2,7 @@ import random
 import ./clock { Span }
 import ./floor { Agent, Pickup }
 import ./plan { CallBack, Shift, Topic }
-import ./samples { plan_of, shift, topic }
-
-type Log = List<(Call, Ending)>
-
-fn played(plan: Plan, roster: [Size], first_calls: [Call]) -> Log {
-  var log = Log()
-  play(plan, roster, first_calls, (call, ending) => log.push((call, ending)))
-  log
-}
+import ./samples { Log, plan_of, played, shift, topic }
 
 // A model with a real queue, which looks at every millisecond from `start` until closing.
 fn modeled(plan: Plan, roster: [Size], first_calls: [Call], start: Int) -> Log {

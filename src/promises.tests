@@ -1,13 +1,10 @@
-import ./floor { Agent, Pickup }
 import ./plan { Promise }
-import ./samples { plan_of, topic }
+import ./samples { answered_at, plan_of, topic }
 
 fn promising(promises: [Promise]) -> Plan {
   topics = ["a", "b"].map(name => topic(name, [1.0, 1.0], 1.0, 1.0))
   Plan { ..plan_of(topics, []), promises }
 }
-
-fn answered_at(at: Int) -> Ending { :answered(Pickup { agent: Agent { shift: 0, seat: 0 }, at }) }
 
 // Counts one call on the second topic, which arrives a second before the first half hour ends.
 // Returns how many calls count in each part of the promise, and out of how many.

@@ -1,8 +1,9 @@
-// Small plans and tallies for the tests to start from.
+// Small plans and tallies for the tests to start from, and the helpers that they share.
 
 import ./callers { Call }
 import ./clock { ClockTime, Hours }
-import ./floor { Agent, Pickup }
+import ./day
+import ./floor { Agent, Ending, Pickup }
 import ./plan { Amount, Plan, Shift, Target, Topic }
 import ./tally { Tally }
 
@@ -30,19 +31,32 @@ pub fn with_current(take plan: Plan, roster: [Size]) -> Plan {
   plan
 }
 
+pub fn answered_at(at: Int, by_shift: Int = 0, seat: Int = 0) -> Ending {
+  :answered(Pickup { agent: Agent { shift: by_shift, seat }, at })
+}
+
 // Counts calls that arrive at opening: some answered at once, some abandoned after a second, some
 // answered after a minute and some that wait for the whole half hour.
 pub fn tally_of(prompt: Int, abandoned: Int, late: Int = 0, still_waiting: Int = 0) -> Tally {
   plan = plan_of([topic("t", [1.0], 1.0, 1.0)], [])
   call = Call { caller: 0, topic: 0, arrives: 0, handling: 1, patience: 1000, luck: 0 }
-  pickup = Pickup { agent: Agent { shift: 0, seat: 0 }, at: 0 }
   var tally = Tally.new()
-  for _ in 0..prompt { tally.count(call, :answered(pickup), plan) }
+  for _ in 0..prompt { tally.count(call, answered_at(0), plan) }
   for _ in 0..abandoned { tally.count(call, :abandoned(1000), plan) }
-  for _ in 0..late {
-    tally.count(call, :answered(Pickup { ..pickup, at: 60_000 }), plan)
-  }
-
+  for _ in 0..late { tally.count(call, answered_at(60_000), plan) }
   for _ in 0..still_waiting { tally.count(call, :still_waiting, plan) }
   tally
+}
+
+// A day's calls in order of arrival, each with how it ended.
+pub type Log = List<(Call, Ending)>
+
+pub fn played(plan: Plan, roster: [Size], first_calls: [Call]) -> Log {
+  var log = Log()
+  day.play(plan, roster, first_calls, (call, ending) => log.push((call, ending)))
+  log
+}
+
+pub fn is_near(actual: F64?, expected: F64, tolerance: F64) -> Bool {
+  actual is some(value) and (value - expected).abs() <= tolerance
 }

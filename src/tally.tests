@@ -1,9 +1,6 @@
-import ./floor { Agent, Pickup }
-import ./samples { plan_of, tally_of, topic }
+import ./samples { answered_at, plan_of, tally_of, topic }
 
 const target = Target { percent: 80, within_seconds: 20 }
-
-fn answered_at(at: Int) -> Ending { :answered(Pickup { agent: Agent { shift: 0, seat: 0 }, at }) }
 
 test "each ending is counted, with its wait" {
   half_hour = plan_of([topic("t", [1.0], 1.0, 1.0)], [])

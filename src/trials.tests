@@ -1,7 +1,6 @@
 import random
-import ./floor { Ending }
 import ./plan { Amount, CallBack, Promise, Topic }
-import ./samples { plan_of, shift, topic }
+import ./samples { Log, is_near, plan_of, played, shift, topic }
 
 fn two_topics() -> Plan {
   habit = CallBack { percent: 40, after_seconds: 300.0 }
@@ -44,14 +43,8 @@ test "every day has callers of its own, and so does every seed" {
   for index, calls in days { expect not days[..index].has(calls) }
 }
 
-// A plain model of the counting: it keeps every call, and picks out those that a figure is about.
-type Log = List<(Call, Ending)>
-
-fn played(plan: Plan, roster: [Size], first_calls: [Call]) -> Log {
-  var log = Log()
-  day.play(plan, roster, first_calls, (call, ending) => log.push((call, ending)))
-  log
-}
+// What follows is a plain model of the counting. It keeps a log of every call, and picks out those
+// that a figure is about.
 
 fn prompt_calls(log: Log) -> Int {
   log.count(((call, ending)) => ending is :answered(pickup) and pickup.at - call.arrives <= 20_000)
@@ -312,10 +305,6 @@ fn steady_service(patience_seconds: F64) -> Service {
   }
 
   steady
-}
-
-fn is_near(actual: F64?, expected: F64, tolerance: F64) -> Bool {
-  actual is some(value) and (value - expected).abs() <= tolerance
 }
 
 test "with no patience, calls are lost as Erlang B says" {
