@@ -144,7 +144,7 @@ test "of two shifts that do the same work, the shorter is added, wherever it's l
   expect staffing.roster[..2] == [0, 0] and staffing.meets(plan)
 }
 
-test "shifts that only shortened waits are taken off a roster that fails" {
+test "a failing roster is cut back to before the shifts that only shortened waits" {
   // The late shift starts long after the last call, so it can't answer any of them promptly.
   early_agents = each(0, 2)
   plan = plan_of(
@@ -324,7 +324,7 @@ test "a failing roster is cut back to the current one, and no further" {
   expect staffing.results == staffing.current_results and not staffing.meets(plan)
 }
 
-// A plain model of taking off spare agents. It lists the agents, each as their shift's position.
+// The plain models below list the agents one by one, each as their shift's position.
 fn roster_of(plan: Plan, agents: [Int]) -> Roster {
   List.filled_by(plan.shifts.size, index => Size(agents.count(agent => agent == index)))
 }
@@ -386,6 +386,7 @@ fn model_is_spare(plan: Plan, trials: Trials, agents: [Int], at: Int) -> Bool {
   })
 }
 
+// A plain model of taking off spare agents.
 fn model_taken_off(plan: Plan, trials: Trials, start: [Int]) -> List<Step> {
   var agents = copy start, taken_off = List<Step>()
   if not model_passes(plan, trials, agents) { return [] }
@@ -526,18 +527,24 @@ fn model_added(plan: Plan, trials: Trials) -> (List<Int>, Route) {
   (best, if best == end { :failed } else { :cut_back })
 }
 
+// Searches, and expects every step to be the model's, and a failure not to be one agent short.
+fn checked_search(plan: Plan, trials: Trials) -> (Staffing, Route) {
+  staffing = staff(plan, trials, _ => {})
+  (agents, route) = model_added(plan, trials)
+  expect current_agents(plan) + staffing.added.map(step => step.shift) == agents
+  expect_as_model(plan, trials, staffing)
+  if not staffing.meets(plan) { expect_no_pass_with_one_more(plan, trials, staffing.roster) }
+  (staffing, route)
+}
+
 test "with drawn promises, the search matches a plain model, and never stops one agent short" {
   set_time_limit(120s)
   var routes = List<Route>(), with_spares = 0
   for seed in 0..1000 {
     var rng = random.new(seed)
     plain = drawn_plan(edit rng)
-    (plan, trials) = (with_drawn_promises(edit rng, plain), Trials { seed, days: 2 })
-    staffing = staff(plan, trials, _ => {})
-    (added, route) = model_added(plan, trials)
-    expect staffing.added.map(step => step.shift) == added
-    expect_as_model(plan, trials, staffing)
-    if not staffing.meets(plan) { expect_no_pass_with_one_more(plan, trials, staffing.roster) }
+    (staffing, route) =
+      checked_search(with_drawn_promises(edit rng, plain), Trials { seed, days: 2 })
     routes.push(route)
     with_spares += Int(not staffing.taken_off.is_empty())
   }
@@ -555,12 +562,7 @@ test "from a drawn current roster, the search matches a plain model, with or wit
     var rng = random.new(seed), plan = drawn_plan(edit rng)
     if has_promises { plan = with_drawn_promises(edit rng, plan) }
     for edit option in plan.shifts { option.current = Size(rng.below(option.available + 1)) }
-    trials = Trials { seed, days: 2 }
-    staffing = staff(plan, trials, _ => {})
-    (agents, route) = model_added(plan, trials)
-    expect current_agents(plan) + staffing.added.map(step => step.shift) == agents
-    expect_as_model(plan, trials, staffing)
-    if not staffing.meets(plan) { expect_no_pass_with_one_more(plan, trials, staffing.roster) }
+    (staffing, route) = checked_search(plan, Trials { seed, days: 2 })
     routes.push(route)
     gone = staffing.taken_off.map(step => step.shift)
     if gone.any(index => staffing.roster[index] < plan.shifts[index].current) {
