@@ -48,6 +48,11 @@ pub fn tally_of(prompt: Int, abandoned: Int, late: Int = 0, still_waiting: Int =
   tally
 }
 
+// Returns the share of calls that were answered promptly, from 0 to 1, or none if nobody called.
+pub fn prompt_share(tally: Tally) -> F64? {
+  if tally.calls == 0 { none } else { F64(tally.prompt) / F64(tally.calls) }
+}
+
 // A day's calls in order of arrival, each with how it ended.
 pub type Log = List<(Call, Ending)>
 

@@ -1,6 +1,6 @@
 import random
 import ./plan { Amount, CallBack, Percent, Promise, Target, Topic }
-import ./samples { plan_of, shift, tally_of, topic, with_current }
+import ./samples { plan_of, prompt_share, shift, tally_of, topic, with_current }
 
 fn staffed(plan: Plan, seed: Int = 1) -> Staffing {
   staff(plan, Trials { seed, days: 10 }, _ => {})
@@ -93,7 +93,7 @@ test "each step is the best in its trial, and the search stops once the target i
       var larger = copy roster
       larger[index] += 1
       if larger[index] > plan.shifts[index].available { return -1.0 }
-      trials.compare(plan, [larger])[0].total.prompt_share() else panic("there are calls")
+      prompt_share(trials.compare(plan, [larger], :trial)[0].total) else panic("there are calls")
     })
 
     expect shares.all(share => share <= shares[step.shift])
@@ -128,7 +128,7 @@ test "when nobody knows a topic, it gives up without padding the roster" {
 
   staffing = staffed(plan)
   agents = staffing.roster[0]
-  totals = Trials { seed: 1, days: 10 }.compare(plan, [[Size(agents - 1)], [agents], [100]])
+  totals = Trials { seed: 1, days: 10 }.compare(plan, [[Size(agents - 1)], [agents], [100]], :trial)
     .map(trial => trial.total)
   expect totals[0].prompt < totals[1].prompt and totals[1].prompt == totals[2].prompt
   expect not staffing.meets(plan) and staffing.added.size == agents
@@ -287,7 +287,7 @@ test "a topic that nobody knew doesn't keep other agents on" {
 test "trial days on which nobody called keep nobody on" {
   plan = plan_of([topic("a", [0.3], 1.0, 60.0)], [shift("08:00-08:30", [0], 3)])
   trials = Trials { seed: 1, days: 2 }
-  expect trials.compare(plan, [[3]])[0].total.calls == 0
+  expect trials.compare(plan, [[3]], :trial)[0].total.calls == 0
   expect trimmed(plan, trials, [3]).roster == [1]
 }
 
@@ -348,7 +348,7 @@ fn model_passes(plan: Plan, trials: Trials, agents: [Int]) -> Bool {
     and model_shortfall(plan, trials, agents, :report) == 0
 }
 
-fn model_share(total: Tally) -> F64 { total.prompt_share() else 0.0 }
+fn model_share(total: Tally) -> F64 { prompt_share(total) else 0.0 }
 
 fn all_but(agents: [Int], at: Int) -> List<Int> { agents[..at] + agents[at + 1..] }
 

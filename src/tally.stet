@@ -106,8 +106,3 @@ pub fn Tally.lacks(self, percent: Percent) -> Shortfall {
 pub fn Tally.has_lower_share(self, other: Tally) -> Bool {
   i128(@prompt) * other.calls < i128(other.prompt) * @calls
 }
-
-// Returns the share of calls that were answered promptly, from 0 to 1, or none if nobody called.
-pub fn Tally.prompt_share(self) -> F64? {
-  if @calls == 0 { none } else { F64(@prompt) / F64(@calls) }
-}

@@ -1,4 +1,4 @@
-import ./samples { answered_at, plan_of, tally_of, topic }
+import ./samples { answered_at, plan_of, prompt_share, tally_of, topic }
 
 const target = Target { percent: 80, within_seconds: 20 }
 
@@ -18,7 +18,7 @@ test "each ending is counted, with its wait" {
 test "tallies add up" {
   var tally = tally_of(3, 1)
   tally.add(tally_of(2, 4))
-  expect tally == tally_of(5, 5) and tally.prompt_share() == 0.5
+  expect tally == tally_of(5, 5) and prompt_share(tally) == 0.5
 }
 
 test "callers who hang up within the target's time still count against it" {
@@ -28,7 +28,7 @@ test "callers who hang up within the target's time still count against it" {
 
 test "a near miss is a miss, and so is a day without calls" {
   expect not tally_of(79_999, 20_001).meets(target)
-  expect not Tally.new().meets(target) and Tally.new().prompt_share() is none
+  expect not Tally.new().meets(target) and prompt_share(Tally.new()) is none
 }
 
 test "a promise is kept without rounding, or if it has no calls" {

@@ -39,12 +39,7 @@ pub data Trial { total: Tally, shortfall: Shortfall }
 data Counts { total: Tally, promised: PromiseTallies }
 
 // Returns each roster's trial on one set of days. A day is drawn once, for all of them.
-pub fn Trials.compare(
-  self,
-  plan: Plan,
-  rosters: [Roster],
-  day_set: DaySet = :trial,
-) -> List<Trial> {
+pub fn Trials.compare(self, plan: Plan, rosters: [Roster], day_set: DaySet) -> List<Trial> {
   counts = parallel.fold(
     @days,
     parts,

@@ -1,6 +1,6 @@
 import random
 import ./plan { Amount, CallBack, Promise, Topic }
-import ./samples { Log, is_near, plan_of, played, shift, topic }
+import ./samples { Log, is_near, plan_of, played, prompt_share, shift, topic }
 
 fn two_topics() -> Plan {
   habit = CallBack { percent: 40, after_seconds: 300.0 }
@@ -13,16 +13,16 @@ fn two_topics() -> Plan {
 
 test "a roster's trial doesn't depend on what it's compared with" (seed: Int) {
   trials = Trials { seed, days: 3 }
-  together = trials.compare(two_topics(), [[1, 0], [2, 3], [1, 0]])
+  together = trials.compare(two_topics(), [[1, 0], [2, 3], [1, 0]], :trial)
   expect together[0] == together[2]
-  expect together[1] == trials.compare(two_topics(), [[2, 3]])[0]
+  expect together[1] == trials.compare(two_topics(), [[2, 3]], :trial)[0]
 }
 
 test "without call-backs, every roster gets just the same number of calls" (seed: Int) {
   plan = plan_of([topic("t", [30.0], 200.0, 90.0)], [shift("08:00-08:30", [0], 9)])
   trials = Trials { seed, days: 3 }
   drawn = List.filled_by(3, index => trials.trial_day(plan, index).size).sum()
-  expect trials.compare(plan, [[0], [2], [9]]).all(trial => trial.total.calls == drawn)
+  expect trials.compare(plan, [[0], [2], [9]], :trial).all(trial => trial.total.calls == drawn)
 }
 
 test "no report day is a trial day" {
@@ -93,7 +93,7 @@ fn expect_service(service: Service, days: [Log], half_hours: F64, belongs: fn(Ca
 test "a trial counts each call of each trial day once" {
   trials = Trials { seed: 3, days: each(2, 70) }
   rosters: List<Roster> = [[0, 0], [2, 0], [1, 2]]
-  totals = trials.compare(two_topics(), rosters).map(trial => trial.total)
+  totals = trials.compare(two_topics(), rosters, :trial).map(trial => trial.total)
   for at, roster in rosters {
     days = List.filled_by(trials.days, index => trials.trial_day(two_topics(), index))
     expect_counts(totals[at], days.flat_map(calls => played(two_topics(), roster, calls)))
@@ -308,7 +308,7 @@ fn steady_service(patience_seconds: F64) -> Service {
 }
 
 test "with no patience, calls are lost as Erlang B says" {
-  expect is_near(steady_service(0.0).total.prompt_share(), 1.0 - 0.12188, 0.004)
+  expect is_near(prompt_share(steady_service(0.0).total), 1.0 - 0.12188, 0.004)
 }
 
 test "with endless patience, callers wait as Erlang C says" {
