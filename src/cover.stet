@@ -4,6 +4,8 @@ import ./clock { Span }
 import ./floor { is_on_duty }
 import ./plan { Plan, Shift }
 
+// This spells out the milliseconds in a half hour, so that a slip in clock's constant can't change
+// both the code and its claims.
 spec fn is_expected_at(plan: Plan, topic: Int, time: Int) -> Bool {
   0 <= topic < plan.topics.size and any period, expected in plan.topics[topic].calls {
     expected > 0.0 and period * 1_800_000 <= time < (period + 1) * 1_800_000
@@ -52,7 +54,9 @@ fn is_deserted(plan: Plan, roster: [Size], topic: Int, span: Span) -> Bool {
 
     // and it's past all of the span's earlier half hours that expect calls.
     invariant every done in 0..period {
-      if plan.topics[topic].calls[done] > 0.0 { time >= min(span.end, (done + 1) * 1_800_000) }
+      if plan.topics[topic].calls[done] > 0.0 {
+        time >= min(span.end, (done + 1) * clock.ms_per_period)
+      }
     }
 
     if time >= span.end { break }

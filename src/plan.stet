@@ -15,6 +15,12 @@ pub type Amount = F64 where 0.0 <= it <= F64.max_value(), "must be 0 or more"
 type PositiveAmount = F64 where 0.0 < it <= F64.max_value(), "must be more than 0"
 
 pub type Percent = Decimal(2)
+
+// 100% in a Percent's units, which are hundredths of a percent. The code and its claims both use
+// it, so it has a claim of its own.
+pub const hundred_percent = 10_000
+claim Percent.units(hundred_percent) == 100
+
 type TargetPercent = Percent where 0 < it <= 100, "must be more than 0 and at most 100"
 pub type PromptSeconds = Int where 0 <= it <= 24 * 60 * 60
 
@@ -46,7 +52,9 @@ pub data Topic {
 
 type AgentCount = Int where it >= 0, "must be 0 or more"
 
-// The upper limit is on all the shifts together, so check_current gives it.
+// This is AgentCount with another message, which the owner wants kept word for word. It says "not
+// too large" because `current` has an upper limit too. That limit is on all the shifts together, so
+// it's left to check_current, whose message names it.
 type CurrentCount = Int where it >= 0, "must be at least 0, and not too large"
 
 data ShiftEntry {

@@ -5,7 +5,7 @@
 import ./callers { Call }
 import ./clock
 import ./floor { Ending }
-import ./plan { Plan, Promise }
+import ./plan { Plan, Promise, hundred_percent }
 import ./tally { Shortfall, Tally }
 
 // A tally for each part of each of the plan's promises. Its prompt calls are those that count.
@@ -79,7 +79,7 @@ pub fn shortfall(plan: Plan, total: Tally, promised: PromiseTallies) -> Shortfal
   // A surplus in one place never makes up for a miss in another.
   claim result >= 0
   claim (result == 0)
-    == (total.prompt * 10_000 >= plan.target.percent.units * total.calls
+    == (total.prompt * hundred_percent >= plan.target.percent.units * total.calls
       and every index, promise in plan.promises {
         every part in promised.by_promise[index] { part.keeps(promise) }
       })

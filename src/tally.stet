@@ -3,7 +3,7 @@
 import ./callers { Call }
 import ./clock
 import ./floor { Ending }
-import ./plan { Percent, Plan, Promise, PromptSeconds, Target }
+import ./plan { Percent, Plan, Promise, PromptSeconds, Target, hundred_percent }
 
 pub type Tally {
   pub readonly calls: Int = 0,
@@ -74,32 +74,34 @@ pub fn Tally.add(edit self, other: Tally) {
 
 // The comparison is exact, so a near miss is never rounded up to a pass.
 pub fn Tally.meets(self, target: Target) -> Bool {
-  claim result == (@calls > 0 and @prompt * 100 * 100 >= target.percent.units * @calls)
+  claim result == (@calls > 0 and @prompt * hundred_percent >= target.percent.units * @calls)
 
   // A pass never hides more unanswered calls than the target leaves room for.
   claim if result {
-    (@abandoned + @still_waiting) * 10_000 <= (10_000 - target.percent.units) * @calls
+    (@abandoned + @still_waiting) * hundred_percent
+      <= (hundred_percent - target.percent.units) * @calls
   }
 
-  @calls > 0 and i128(@prompt) * 10_000 >= i128(target.percent.units) * @calls
+  @calls > 0 and i128(@prompt) * hundred_percent >= i128(target.percent.units) * @calls
 }
 
 // Unlike the target, a promise is kept if nobody called.
 pub fn Tally.keeps(self, promise: Promise) -> Bool {
   // A kept promise never hides more unanswered calls than it leaves room for.
   claim if result {
-    (@abandoned + @still_waiting) * 10_000 <= (10_000 - promise.percent.units) * @calls
+    (@abandoned + @still_waiting) * hundred_percent
+      <= (hundred_percent - promise.percent.units) * @calls
   }
 
-  i128(@prompt) * 10_000 >= i128(promise.percent.units) * @calls
+  i128(@prompt) * hundred_percent >= i128(promise.percent.units) * @calls
 }
 
-// An exact number of calls, in ten-thousandths of a call.
+// An exact number of calls, in hundredths of a percent of a call, so one call is hundred_percent.
 pub type Shortfall = i128
 
 // How many more of these calls would have to be prompt, to make up this share of them.
 pub fn Tally.lacks(self, percent: Percent) -> Shortfall {
-  max(i128(percent.units) * @calls - i128(@prompt) * 10_000, 0)
+  max(i128(percent.units) * @calls - i128(@prompt) * hundred_percent, 0)
 }
 
 // This is exact too. It's false if either has no calls.

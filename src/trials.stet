@@ -10,7 +10,7 @@ import ./clock
 import ./day
 import ./estimate { PerCall, Range }
 import ./floor { Floor, Roster }
-import ./plan { Plan, Promise }
+import ./plan { Plan, Promise, hundred_percent }
 import ./promises { PromiseTallies }
 import ./tally { Shortfall, Tally }
 
@@ -114,7 +114,7 @@ pub data Results {
 
 spec fn is_kept(promise: Promise, services: [Service]) -> Bool {
   every part in services {
-    part.total.prompt * 100 * 100 >= promise.percent.units * part.total.calls
+    part.total.prompt * hundred_percent >= promise.percent.units * part.total.calls
   }
 }
 
