@@ -2,7 +2,7 @@
 
 import ./clock { Span }
 import ./floor { is_on_duty }
-import ./plan { Plan, Shift }
+import ./plan { Plan, Scope, Shift }
 
 // This spells out the milliseconds in a half hour, so that a slip in clock's constant can't change
 // both the code and its claims.
@@ -46,7 +46,7 @@ fn is_deserted(plan: Plan, roster: [Size], topic: Int, span: Span) -> Bool {
   }
 
   var time = span.start
-  for period, expected in plan.topics[topic].calls {
+  for period in 0..plan.periods {
     // There's no gap before this time,
     invariant time >= span.start and every earlier in span.start..time {
       if is_expected_at(plan, topic, earlier) { has_someone_at(plan, roster, topic, earlier) }
@@ -60,7 +60,7 @@ fn is_deserted(plan: Plan, roster: [Size], topic: Int, span: Span) -> Bool {
     }
 
     if time >= span.end { break }
-    if expected == 0.0 { continue }
+    if not plan.expects_calls(Scope { topic, period }) { continue }
     time = max(time, period * clock.ms_per_period)
     while time < min(span.end, (period + 1) * clock.ms_per_period) {
       time = staffed_until(plan, roster, topic, time) else return true

@@ -27,6 +27,9 @@ pub type PromptSeconds = Int where 0 <= it <= 24 * 60 * 60
 // The share of all calls that should be answered within so many seconds.
 pub data Target { percent: TargetPercent, within_seconds: PromptSeconds }
 
+// Some of a day's calls: those on one topic or on them all, in one half hour or in the whole day.
+pub data Scope { topic: Int? = none, period: Int? = none }
+
 // A share of some calls that should be answered, on top of the target.
 pub data Promise {
   name: Text,
@@ -103,7 +106,7 @@ pub data Plan {
   topics: List<Topic>,
   shifts: List<Shift>,
   promises: List<Promise> = [],
-}
+} where every topic in topics { topic.calls.size == periods }
 
 // Returns the time at which the lines close.
 pub fn Plan.closes(self) -> Int {
@@ -116,20 +119,24 @@ pub fn Plan.period_start(self, period: Int) -> ClockTime {
   @opens.plus_minutes(period * clock.minutes_per_period)
 }
 
-// Returns the calls that are expected in each half hour, on one topic or else on them all.
-pub fn Plan.expected_calls(self, topic: Int?) -> List<F64> {
-  List.filled_by(@periods, period => match topic {
-    some(only) => @topics[only].calls[period]
-    none => @topics.sum(each_topic => F64(each_topic.calls[period]))
-  })
+fn Plan.topics_in(self, scope: Scope) -> [Topic] {
+  if scope.topic is some(only) { @topics[only..only + 1] } else { @topics }
 }
 
-// Says whether any calls are expected in a half hour, on one topic or else on them all.
-pub fn Plan.expects_calls(self, topic: Int?, period: Int) -> Bool {
-  match topic {
-    some(only) => @topics[only].calls[period] > 0.0
-    none => @topics.any(each_topic => each_topic.calls[period] > 0.0)
-  }
+// Returns the scope's first half hour, and the one after its last.
+fn Plan.periods_in(self, scope: Scope) -> (Int, Int) {
+  if scope.period is some(only) { (only, only + 1) } else { (0, @periods) }
+}
+
+// Returns the calls that are expected in each of the scope's half hours.
+pub fn Plan.expected_calls(self, scope: Scope) -> List<F64> {
+  (first, end) = @periods_in(scope)
+  List.filled_by(end - first, at => @topics_in(scope).sum(topic => F64(topic.calls[first + at])))
+}
+
+pub fn Plan.expects_calls(self, scope: Scope) -> Bool {
+  (first, end) = @periods_in(scope)
+  @topics_in(scope).any(topic => topic.calls[first..end].any(calls => calls > 0.0))
 }
 
 // Returns the number of agents who work each shift now.

@@ -194,3 +194,13 @@ test "the limit is named for a huge number, even one that overflows a sum or isn
   expect parse(with_current_agents(counts)) fails Mistake { message: too_many(1) }
   expect complaint(`"available": 3`, "\"available\": 3, \"current\": {count}") == too_many(0)
 }
+
+test "a scope expects the calls of just its topics and half hours" {
+  plan = parse(sample)
+  expect plan.expected_calls(Scope {}) == [10.0, 6.5]
+  expect plan.expected_calls(Scope { topic: 1 }) == [0.0, 4.0]
+  expect plan.expected_calls(Scope { period: 1 }) == [6.5]
+  expect plan.expected_calls(Scope { topic: 0, period: 1 }) == [2.5]
+  expect plan.expects_calls(Scope { topic: 1 }) and plan.expects_calls(Scope { period: 0 })
+  expect not plan.expects_calls(Scope { topic: 1, period: 0 })
+}

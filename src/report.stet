@@ -3,7 +3,7 @@
 import unicode { Align }
 import ./clock
 import ./estimate { Range }
-import ./plan { Percent, Plan, Promise, Target }
+import ./plan { Percent, Plan, Promise, Scope, Target }
 import ./search { Staffing, Step }
 import ./tally { Tally }
 import ./trials { Results, Service, Trials }
@@ -138,19 +138,11 @@ fn untested_parts(plan: Plan, promise: Promise, parts: [Service]) -> List<Int> {
 
   var untested = List<Int>()
   for part, service in parts {
-    if service.total.calls == 0 and expects_calls(plan, promise, part) { untested.push(part) }
+    scope = Scope { topic: promise.topic, period: if promise.each_half_hour { part } else { none } }
+    if service.total.calls == 0 and plan.expects_calls(scope) { untested.push(part) }
   }
 
   untested
-}
-
-fn expects_calls(plan: Plan, promise: Promise, part: Int) -> Bool {
-  if promise.each_half_hour { return plan.expects_calls(promise.topic, part) }
-  for period in 0..plan.periods {
-    if plan.expects_calls(promise.topic, period) { return true }
-  }
-
-  false
 }
 
 fn promise_row(promise: Promise, period: Str, service: Service) -> Row {

@@ -3,7 +3,7 @@
 import ./clock
 import ./cover
 import ./floor { Roster }
-import ./plan { Plan, Shift }
+import ./plan { Plan, Scope, Shift }
 import ./tally { Tally }
 import ./trials { DaySet, Results, Trial, Trials }
 
@@ -464,5 +464,5 @@ fn goes_unserved(plan: Plan, roster: Roster, topic: Int) -> Bool {
     if roster[index] > 0 and shift.topics.has(topic) { return false }
   }
 
-  plan.topics[topic].calls.any(expected => expected > 0.0)
+  plan.expects_calls(Scope { topic })
 }

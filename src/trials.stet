@@ -10,7 +10,7 @@ import ./clock
 import ./day
 import ./estimate { PerCall, Range }
 import ./floor { Floor, Roster }
-import ./plan { Plan, Promise, hundred_percent }
+import ./plan { Plan, Promise, Scope, hundred_percent }
 import ./promises { PromiseTallies }
 import ./tally { Shortfall, Tally }
 
@@ -77,13 +77,14 @@ pub data Service {
   wait_seconds: PerCall = PerCall.new(),
 }
 
-// Starts on a whole day's calls, on one topic or else on them all.
-fn Service.all_day(plan: Plan, topic: Int?) -> Service {
-  expected = plan.expected_calls(topic)
+// Starts on the calls in a scope, with no days played.
+fn Service.new(plan: Plan, scope: Scope) -> Service {
+  expected = plan.expected_calls(scope)
   var busiest = 0.0
   for calls in expected { busiest = max(busiest, calls) }
 
-  // A topic that expects no calls gets none, and so has no range.
+  // A topic that expects no calls gets none. A half hour may get call-backs, but is its own
+  // busiest.
   if busiest == 0.0 { return Service {} }
 
   // Dividing each one keeps an even day's count exact.
@@ -196,15 +197,15 @@ fn Results.add(edit self, other: Results) {
 
 // Plays a roster on the report days.
 pub fn Trials.measure(self, plan: Plan, roster: [Size]) -> Results {
-  half_hours = List.filled(plan.periods, Service {})
+  half_hours = List.filled_by(plan.periods, period => Service.new(plan, Scope { period }))
   no_days = Results {
-    whole_day: Service.all_day(plan, none),
+    whole_day: Service.new(plan, Scope {}),
     by_period: half_hours,
-    by_topic: List.filled_by(plan.topics.size, topic => Service.all_day(plan, topic)),
+    by_topic: List.filled_by(plan.topics.size, topic => Service.new(plan, Scope { topic })),
     by_promise: plan.promises.map(promise => if promise.each_half_hour {
       half_hours
     } else {
-      [Service.all_day(plan, promise.topic)]
+      [Service.new(plan, Scope { topic: promise.topic })]
     }),
   }
 

@@ -240,7 +240,7 @@ test "every range for a share has room for one more of its busiest half hours" (
 
 test "an even day counts each of its half hours exactly, whatever their size" {
   plan = center(List.filled(8, Amount(each(0.1, 5e-324, 1e5))), 60.0, 30.0, 1)
-  expect Service.all_day(plan, none).half_hours == 8.0
+  expect Service.new(plan, Scope {}).half_hours == 8.0
 }
 
 test "the same calls get the same range in every row, however long the lines are open" (seed: Int) {
