@@ -68,13 +68,13 @@ pub fn PerCall.mean_range(self) -> Range? {
   Range { low: max(mean - margin, 0.0), high: mean + margin * (1.0 + 2.0 * margin / mean) }
 }
 
-// The range for a share of the calls. A day's calls would fill this many of its busiest half hour.
+// The range for a share of the calls. The ratio is of a day's calls to its busiest half hour's.
 //
 // A half hour can go badly, or well, as a whole, and days that all agree give no sign of how rare
 // that is. So the range leaves room for one more such half hour, in which no call or all counted.
-pub fn PerCall.share_range(self, half_hours: F64 = 1.0) -> Range? {
+pub fn PerCall.share_range(self, day_to_peak_ratio: F64 = 1.0) -> Range? {
   (share, range) = (try @mean(), try @wilson_range())
-  seen = F64(@days) * half_hours
+  seen = F64(@days) * day_to_peak_ratio
   Range {
     low: min(range.low, share * seen / (seen + 1.0)),
     high: max(range.high, (share * seen + 1.0) / (seen + 1.0)),

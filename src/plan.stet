@@ -39,6 +39,17 @@ pub data Promise {
   each_half_hour: Bool = false,
 }
 
+// A promise is judged in parts: one for each half hour if those are separate, and else just one.
+pub fn Promise.parts(self, plan: Plan) -> List<Scope> {
+  if not @each_half_hour { return [Scope { topic: @topic }] }
+  List.filled_by(plan.periods, period => Scope { topic: @topic, period })
+}
+
+// Returns the position, among those parts, of the one that covers this time.
+pub fn Promise.part_at(self, time: Int) -> Int {
+  if @each_half_hour { time / clock.ms_per_period } else { 0 }
+}
+
 // At 100%, a caller with no patience would redial without end.
 type CallBackPercent = Int where 0 <= it < 100
 

@@ -1,9 +1,6 @@
 // Counts the calls that each promise covers, and works out how far they fall short.
-//
-// A promise is judged in parts: one for each half hour if those are separate, and else just one.
 
 import ./callers { Call }
-import ./clock
 import ./floor { Ending }
 import ./plan { Plan, Promise, hundred_percent }
 import ./tally { Shortfall, Tally }
@@ -17,10 +14,7 @@ pub fn PromiseTallies.new(plan: Plan) -> PromiseTallies {
       and every tally in parts { tally.calls == 0 }
   }
 
-  by_promise = plan.promises.map(promise => {
-    List.filled(if promise.each_half_hour { plan.periods } else { 1 }, Tally.new())
-  })
-
+  by_promise = plan.promises.map(promise => List.filled(promise.parts(plan).size, Tally.new()))
   PromiseTallies { by_promise }
 }
 
@@ -63,7 +57,7 @@ pub fn PromiseTallies.count(edit self, call: Call, ending: Ending, plan: Plan) {
 
   for index, promise in plan.promises {
     if promise.topic is some(topic) and topic != call.topic { continue }
-    part = if promise.each_half_hour { call.arrives / clock.ms_per_period } else { 0 }
+    part = promise.part_at(call.arrives)
     @by_promise[index][part].count_within(promise.within_seconds, call, ending, plan)
   }
 }

@@ -3,7 +3,7 @@
 import unicode { Align }
 import ./clock
 import ./estimate { Range }
-import ./plan { Percent, Plan, Promise, Scope, Target }
+import ./plan { Percent, Plan, Promise, Target }
 import ./search { Staffing, Step }
 import ./tally { Tally }
 import ./trials { Results, Service, Trials }
@@ -89,12 +89,12 @@ fn promise_table(plan: Plan, by_promise: [List<Service>]) -> Text {
   if plan.promises.is_empty() { return "" }
   var rows: List<Row> = [["Promise", "Period", "Promised", "Reached", "95% range"]]
   for index, promise in plan.promises {
-    parts = by_promise[index]
+    (scopes, parts) = (promise.parts(plan), by_promise[index])
     untested = untested_parts(plan, promise, parts)
     shown = (parts_to_show(promise, parts) + untested).sorted()
     if shown.is_empty() { rows.push(promise_row(promise, "All day", Service {})) }
     for part in shown {
-      period = if promise.each_half_hour { "{plan.period_start(part)}" } else { "All day" }
+      period = scopes[part].period.map(only => "{plan.period_start(only)}") else "All day"
       var cells = promise_row(promise, period, parts[part])
       if untested.has(part) { cells.push("untested") }
       rows.push(cells)
@@ -136,10 +136,10 @@ fn untested_parts(plan: Plan, promise: Promise, parts: [Service]) -> List<Int> {
     result.has(part) == (service.total.calls == 0 and is_expected(plan, promise, part))
   }
 
+  scopes = promise.parts(plan)
   var untested = List<Int>()
   for part, service in parts {
-    scope = Scope { topic: promise.topic, period: if promise.each_half_hour { part } else { none } }
-    if service.total.calls == 0 and plan.expects_calls(scope) { untested.push(part) }
+    if service.total.calls == 0 and plan.expects_calls(scopes[part]) { untested.push(part) }
   }
 
   untested

@@ -45,8 +45,8 @@ test "a row has daily counts, the share and the wait, with their ranges" {
 // Four days that are all alike, so that a row has one day's figures. Its range for Wait then has
 // no width, and its range for Prompt is Wilson's for four days' calls, with t = 3.182. Its low end
 // is at most 4/5 of the share, or 8/9 of it in a row that covers two even half hours.
-fn four_days_of(day: Tally, half_hours: Int = 1) -> Service {
-  var service = Service { half_hours: F64(half_hours) }
+fn four_days_of(day: Tally, even_half_hours: Int = 1) -> Service {
+  var service = Service { day_to_peak_ratio: F64(even_half_hours) }
   for _ in 0..4 {
     service.total.add(day)
     service.prompt.add_day(F64(day.prompt), day.calls)

@@ -22,8 +22,9 @@ pub type DaySet = trial | report
 // Each set has this many days.
 pub data Trials { seed: Int, days: DayCount }
 
-// Fixed, so that sums of floats come out the same on any number of cores.
-const parts = 64
+// The days are shared out among the cores in this many batches. It's fixed, so that sums of floats
+// come out the same on any number of cores.
+const batches = 64
 
 fn Trials.trial_day(self, plan: Plan, index: Int) -> List<Call> {
   callers.draw_day(plan, @seed, 2 * index)
@@ -42,7 +43,7 @@ data Counts { total: Tally, promised: PromiseTallies }
 pub fn Trials.compare(self, plan: Plan, rosters: [Roster], day_set: DaySet) -> List<Trial> {
   counts = parallel.fold(
     @days,
-    parts,
+    batches,
     List.filled(rosters.size, Counts { total: Tally.new(), promised: PromiseTallies.new(plan) }),
     (edit sums, index) => {
       first_calls = match day_set {
@@ -71,7 +72,7 @@ pub fn Trials.compare(self, plan: Plan, rosters: [Roster], day_set: DaySet) -> L
 
 // How some of the calls fared over the report days.
 pub data Service {
-  half_hours: F64 = 1.0,  // a day's expected calls, divided by its busiest half hour's
+  day_to_peak_ratio: F64 = 1.0,  // its expected calls a day, over its busiest half hour's
   total: Tally = Tally.new(),
   prompt: PerCall = PerCall.new(),
   wait_seconds: PerCall = PerCall.new(),
@@ -88,10 +89,10 @@ fn Service.new(plan: Plan, scope: Scope) -> Service {
   if busiest == 0.0 { return Service {} }
 
   // Dividing each one keeps an even day's count exact.
-  Service { half_hours: expected.sum(calls => calls / busiest) }
+  Service { day_to_peak_ratio: expected.sum(calls => calls / busiest) }
 }
 
-pub fn Service.prompt_range(self) -> Range? { @prompt.share_range(@half_hours) }
+pub fn Service.prompt_range(self) -> Range? { @prompt.share_range(@day_to_peak_ratio) }
 
 fn Service.add_day(edit self, today: Tally) {
   @total.add(today)
@@ -110,7 +111,7 @@ pub data Results {
   whole_day: Service,
   by_period: List<Service>,
   by_topic: List<Service>,
-  by_promise: List<List<Service>> = [],  // each promise's half hours, or else its whole day
+  by_promise: List<List<Service>> = [],  // for each part of each promise
 }
 
 spec fn is_kept(promise: Promise, services: [Service]) -> Bool {
@@ -197,21 +198,18 @@ fn Results.add(edit self, other: Results) {
 
 // Plays a roster on the report days.
 pub fn Trials.measure(self, plan: Plan, roster: [Size]) -> Results {
-  half_hours = List.filled_by(plan.periods, period => Service.new(plan, Scope { period }))
   no_days = Results {
     whole_day: Service.new(plan, Scope {}),
-    by_period: half_hours,
+    by_period: List.filled_by(plan.periods, period => Service.new(plan, Scope { period })),
     by_topic: List.filled_by(plan.topics.size, topic => Service.new(plan, Scope { topic })),
-    by_promise: plan.promises.map(promise => if promise.each_half_hour {
-      half_hours
-    } else {
-      [Service.new(plan, Scope { topic: promise.topic })]
+    by_promise: plan.promises.map(promise => {
+      promise.parts(plan).map(scope => Service.new(plan, scope))
     }),
   }
 
   parallel.fold(
     @days,
-    parts,
+    batches,
     no_days,
     (edit results, index) => results.add_day(plan, roster, @report_day(plan, index)),
     (edit results, take later) => results.add(later),

@@ -74,7 +74,12 @@ fn is_same_range(actual: Range?, expected: Range?) -> Bool {
   is_near(a.low, b.low, 1e-4) and is_near(a.high, b.high, 1e-4)
 }
 
-fn expect_service(service: Service, days: [Log], half_hours: F64, belongs: fn(Call) -> Bool) {
+fn expect_service(
+  service: Service,
+  days: [Log],
+  day_to_peak_ratio: F64,
+  belongs: fn(Call) -> Bool,
+) {
   var all = Log(), prompt = PerCall.new(), wait = PerCall.new()
   for whole_day in days {
     log = whole_day.filter(((call, _)) => belongs(call))
@@ -85,11 +90,11 @@ fn expect_service(service: Service, days: [Log], half_hours: F64, belongs: fn(Ca
 
   expect_counts(service.total, all)
   expect is_near(service.wait_seconds.mean(), F64(waited_ms(all)) / 1000.0 / F64(all.size), 1e-9)
-  expect is_same_range(service.prompt_range(), prompt.share_range(half_hours))
+  expect is_same_range(service.prompt_range(), prompt.share_range(day_to_peak_ratio))
   expect is_same_range(service.wait_seconds.mean_range(), wait.mean_range())
 }
 
-// With 70 days, some of the 64 parts of the work have more than one.
+// With 70 days, some of the 64 batches have more than one.
 test "a trial counts each call of each trial day once" {
   trials = Trials { seed: 3, days: each(2, 70) }
   rosters: List<Roster> = [[0, 0], [2, 0], [1, 2]]
@@ -170,8 +175,8 @@ test "a report counts each call under every promise that covers it" {
 
       var share = PerCall.new()
       for log in logs { share.add_day(F64(calls_that_count(log, promise)), log.size) }
-      half_hours = [51.0 / 20.0, 38.0 / 20.0, 1.0, 1.0][index]
-      expect is_same_range(service.prompt_range(), share.share_range(half_hours))
+      day_to_peak_ratio = [51.0 / 20.0, 38.0 / 20.0, 1.0, 1.0][index]
+      expect is_same_range(service.prompt_range(), share.share_range(day_to_peak_ratio))
     }
   }
 }
@@ -240,7 +245,7 @@ test "every range for a share has room for one more of its busiest half hours" (
 
 test "an even day counts each of its half hours exactly, whatever their size" {
   plan = center(List.filled(8, Amount(each(0.1, 5e-324, 1e5))), 60.0, 30.0, 1)
-  expect Service.new(plan, Scope {}).half_hours == 8.0
+  expect Service.new(plan, Scope {}).day_to_peak_ratio == 8.0
 }
 
 test "the same calls get the same range in every row, however long the lines are open" (seed: Int) {
