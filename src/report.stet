@@ -3,7 +3,7 @@
 import unicode { Align }
 import ./clock
 import ./estimate { Range }
-import ./plan { Percent, Plan, Promise, Target }
+import ./plan { Percent, Plan, Promise, Scope, Target }
 import ./search { Staffing, Step }
 import ./tally { Tally }
 import ./trials { Results, Service, Trials }
@@ -85,41 +85,25 @@ fn obstacle(plan: Plan, roster: [Size]) -> Text {
   "There are no more agents to add.\n"
 }
 
+type Mark = missed | narrow | untested
+
+// One of a promise's parts, by its position, that gets a row.
+data ShownPart { part: Int, mark: Mark? }
+
 fn promise_table(plan: Plan, by_promise: [List<Service>]) -> Text {
   if plan.promises.is_empty() { return "" }
   var rows: List<Row> = [["Promise", "Period", "Promised", "Reached", "95% range"]]
   for index, promise in plan.promises {
-    (scopes, parts) = (promise.parts(plan), by_promise[index])
-    untested = untested_parts(plan, promise, parts)
-    shown = (parts_to_show(promise, parts) + untested).sorted()
-    if shown.is_empty() { rows.push(promise_row(promise, "All day", Service {})) }
-    for part in shown {
+    (scopes, services) = (promise.parts(plan), by_promise[index])
+    shown = parts_to_show(plan, promise, services)
+    if shown.is_empty() { rows.push(promise_row(promise, "All day", Service {}, none)) }
+    for ShownPart { part, mark } in shown {
       period = scopes[part].period.map(only => "{plan.period_start(only)}") else "All day"
-      var cells = promise_row(promise, period, parts[part])
-      if untested.has(part) { cells.push("untested") }
-      rows.push(cells)
+      rows.push(promise_row(promise, period, services[part], mark))
     }
   }
 
   format_table("Promises", rows, 2)
-}
-
-// Lists the positions of the parts that were missed, or else of the earliest with the lowest share.
-// It's empty if the promise covered no calls.
-fn parts_to_show(promise: Promise, parts: [Service]) -> List<Int> {
-  claim every part, service in parts {
-    if not service.total.keeps(promise) { result.has(part) }
-  }
-
-  var missed = List<Int>(), lowest: Int? = none
-  for part, Service { total, .. } in parts {
-    if total.calls == 0 { continue }
-    if not total.keeps(promise) { missed.push(part) }
-    if lowest is some(other) and not total.has_lower_share(parts[other].total) { continue }
-    lowest = part
-  }
-
-  if missed.is_empty() and lowest is some(part) { [part] } else { missed }
 }
 
 spec fn is_expected(plan: Plan, promise: Promise, part: Int) -> Bool {
@@ -130,22 +114,57 @@ spec fn is_expected(plan: Plan, promise: Promise, part: Int) -> Bool {
   }
 }
 
-// Lists the positions of the parts that expect calls but had none.
-fn untested_parts(plan: Plan, promise: Promise, parts: [Service]) -> List<Int> {
-  claim every part, service in parts {
-    result.has(part) == (service.total.calls == 0 and is_expected(plan, promise, part))
+// Lists the parts that were missed or untested, and the lowest, in order from opening. If any was
+// missed then so was the lowest. It's empty if the promise neither expected calls nor had any.
+fn parts_to_show(plan: Plan, promise: Promise, services: [Service]) -> List<ShownPart> {
+  claim every part, service in services {
+    if not service.total.keeps(promise) { result.has(ShownPart { part, mark: :missed }) }
   }
 
-  scopes = promise.parts(plan)
-  var untested = List<Int>()
-  for part, service in parts {
-    if service.total.calls == 0 and plan.expects_calls(scopes[part]) { untested.push(part) }
+  claim every part, service in services {
+    result.has(ShownPart { part, mark: :untested })
+      == (service.total.calls == 0 and is_expected(plan, promise, part))
   }
 
-  untested
+  (scopes, lowest) = (promise.parts(plan), lowest_part(services))
+  var shown = List<ShownPart>()
+  for part, service in services {
+    invariant every earlier in shown {
+      0 <= earlier.part < part
+        and if earlier.mark == :untested {
+          services[earlier.part].total.calls == 0 and is_expected(plan, promise, earlier.part)
+        }
+    }
+
+    mark = mark_of(plan, promise, scopes[part], service)
+    if mark == :missed or mark == :untested or lowest == part {
+      shown.push(ShownPart { part, mark })
+    }
+  }
+
+  shown
 }
 
-fn promise_row(promise: Promise, period: Str, service: Service) -> Row {
+// Of the parts that had calls, returns the earliest with the lowest share.
+fn lowest_part(services: [Service]) -> Int? {
+  var lowest: Int? = none
+  for part, Service { total, .. } in services {
+    if total.calls == 0 { continue }
+    if lowest is some(other) and not total.has_lower_share(services[other].total) { continue }
+    lowest = part
+  }
+
+  lowest
+}
+
+fn mark_of(plan: Plan, promise: Promise, scope: Scope, service: Service) -> Mark? {
+  if service.total.calls == 0 and plan.expects_calls(scope) { return :untested }
+  if not service.total.keeps(promise) { return :missed }
+  range = try service.prompt_range()
+  if printed_range_includes(range, promise.percent) { :narrow } else { none }
+}
+
+fn promise_row(promise: Promise, period: Str, service: Service, mark: Mark?) -> Row {
   var cells: Row = [
     promise.name,
     period,
@@ -154,13 +173,7 @@ fn promise_row(promise: Promise, period: Str, service: Service) -> Row {
     prompt_range_cell(service),
   ]
 
-  if not service.total.keeps(promise) {
-    cells.push("missed")
-  } else if service.prompt_range() is some(range)
-      and printed_range_includes(range, promise.percent) {
-    cells.push("narrow")
-  }
-
+  if mark is some(word) { cells.push(word.name) }
   cells
 }
 

@@ -1,6 +1,6 @@
 import random
 import ./plan { Amount, Shift, Topic }
-import ./samples { plan_of, shift, tally_of, topic, with_current }
+import ./samples { plan_of, prompt_share, shift, tally_of, topic, with_current }
 import ./trials { Results }
 
 fn morning(shifts: [Shift]) -> Plan {
@@ -298,24 +298,34 @@ test "promises are listed in the plan's order, with each half hour missed, or el
     """
 }
 
+// Lists the half hours that get a row, on a day that expects no calls, so that none is untested.
+fn shown_of(counts: [(Int, Int)]) -> List<Int> {
+  plan = plan_of([topic("t", List.filled(counts.size, 0.0), 1.0, 1.0)], [])
+  parts_to_show(plan, steady, half_hours_of(counts)).map(shown => shown.part)
+}
+
 test "the lowest half hour has calls, goes by exact shares, and is the earliest on a tie" {
-  expect parts_to_show(steady, half_hours_of([(0, 0), (9, 0), (4, 0)])) == [1]
-  expect parts_to_show(steady, half_hours_of([(9, 1), (6, 2), (0, 0), (3, 1)])) == [1]
-  expect parts_to_show(steady, half_hours_of([(1000, 1), (999, 1)])) == [1]
+  expect shown_of([(0, 0), (9, 0), (4, 0)]) == [1]
+  expect shown_of([(9, 1), (6, 2), (0, 0), (3, 1)]) == [1]
+  expect shown_of([(1000, 1), (999, 1)]) == [1]
+}
+
+fn marked_row(promise: Promise, service: Service) -> Row {
+  promise_row(promise, "", service, mark_of(morning([]), promise, Scope {}, service))
 }
 
 test "a kept row is narrow just when its printed range includes the promise" {
   // The range is 69.44 to 81.9%, so its low end is printed as 69.4.
   service = four_days_of(tally_of(200, 56), 2)
-  expect promise_row(Promise { ..steady, percent: 69.4 }, "", service).last() == "narrow"
-  expect promise_row(Promise { ..steady, percent: 69.39 }, "", service).last() == "69.4-82.0%"
+  expect marked_row(Promise { ..steady, percent: 69.4 }, service).last() == "narrow"
+  expect marked_row(Promise { ..steady, percent: 69.39 }, service).last() == "69.4-82.0%"
 }
 
 test "a row with calls on just one day has no range, but can still be missed" {
   (prompt, cells) = each((5, "62.50% -"), (4, "50.00% - missed"))
   var service = Service { total: tally_of(prompt, 8 - prompt) }
   service.prompt.add_day(F64(prompt), 8)
-  expect promise_row(steady, "", service)[3..].join(" ") == cells
+  expect marked_row(steady, service)[3..].join(" ") == cells
 }
 
 test "a promise's name can't forge a line of the report" {
@@ -467,6 +477,15 @@ fn model_expects_calls(plan: Plan, promise: Promise, part: Int) -> Bool {
   false
 }
 
+// Of the parts that had calls, lists those that missed 70%, or else the first with the lowest
+// share.
+fn model_rows_with_calls(parts: [Service]) -> List<Int> {
+  had_calls = List.filled_by(parts.size, part => part).filter(part => parts[part].total.calls > 0)
+  missed = had_calls.filter(part => parts[part].total.prompt * 10 < parts[part].total.calls * 7)
+  lowest = had_calls.min_by(part => prompt_share(parts[part].total) else panic("it had calls"))
+  if missed.is_empty() and lowest is some(part) { [part] } else { missed }
+}
+
 test "a promise is marked untested just where it expected calls and had none" (seed: Int) {
   var rng = random.new(seed)
   (plan, trials) = (sparse_plan(edit rng), Trials { seed, days: 3 })
@@ -489,7 +508,7 @@ test "a promise is marked untested just where it expected calls and had none" (s
     expect rows.filter(cells => cells.has("untested")) == untested
 
     // They don't take the place of the rows that had calls, and all are in order from opening.
-    with_calls = parts_to_show(promise, parts).map(part => periods[part])
+    with_calls = model_rows_with_calls(parts).map(part => periods[part])
     shown = periods.filter(at => with_calls.has(at) or untested.any(cells => cells[1] == at))
     if shown.is_empty() {
       expect rows.map(cells => cells.join(" ")) == ["{promise.name} day 70% - -"]
