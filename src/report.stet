@@ -49,7 +49,7 @@ fn summary(plan: Plan, trials: Trials, staffing: Staffing) -> Text {
   total = whole_day.total
   var text = ""
   if whole_day.prompt_range() is some(range) {
-    text.add("The 95% confidence range is {share_range(range)}.")
+    text.add("The 95% confidence range is {share_range_text(range)}.")
     keeps_promises = staffing.results.promises_kept(plan) == plan.promises.size
     if keeps_promises and printed_range_includes(range, plan.target.percent) {
       text.add(" It includes the target, so other days could go either way.")
@@ -178,24 +178,23 @@ fn promise_row(promise: Promise, period: Str, service: Service, mark: Mark?) -> 
 }
 
 fn roster_table(plan: Plan, roster: [Size]) -> Text {
-  var rows: List<Row> = [["Shift", "Hours", "Topics", "Current", "Agents", "Available"]]
+  if roster.all(agents => agents == 0) { return "Roster: nobody\n" }
+  shows_current = plan.has_current_roster()
+  var headings: Row = ["Shift", "Hours", "Topics"]
+  if shows_current { headings.push("Current") }
+  var rows: List<Row> = [headings + ["Agents", "Available"]]
   for index, shift in plan.shifts {
     if roster[index] == 0 and shift.current == 0 { continue }
-    rows.push([
+    var cells: Row = [
       shift.name,
       shift.hours.map(stretch => "{stretch}").join(", "),
       shift.topics.map(topic => plan.topics[topic].name).join(", "),
-      "{shift.current}",
-      "{roster[index]}",
-      "{shift.available}",
-    ])
+    ]
+
+    if shows_current { cells.push("{shift.current}") }
+    rows.push(cells + ["{roster[index]}", "{shift.available}"])
   }
 
-  if not plan.has_current_roster() {
-    for edit row in rows { _ = row.remove(3) }  // Current
-  }
-
-  if roster.all(agents => agents == 0) { return "Roster: nobody\n" }
   format_table("Roster: {agents_and_hours(plan, roster)}", rows, 3)
 }
 
@@ -277,7 +276,7 @@ fn service_cells(service: Service, target: Target, days: Int) -> Row {
 }
 
 fn prompt_range_cell(service: Service) -> Text {
-  service.prompt_range().map(range => share_range(range)) else no_figure
+  service.prompt_range().map(range => share_range_text(range)) else no_figure
 }
 
 fn legend(target: Target) -> Text {
@@ -305,7 +304,7 @@ fn percent_of(part: Int, whole: Int, places: Places, rounding: Round) -> Text {
 
 fn percent_text(percent: Percent) -> Text { "{percent.text().without_trailing_zeros()}%" }
 
-fn share_range(range: Range) -> Text { "{ends(outward(range, 100.0))}%" }
+fn share_range_text(range: Range) -> Text { "{ends(outward(range, 100.0))}%" }
 
 fn printed_range_includes(range: Range, percent: Percent) -> Bool {
   printed = outward(range, 100.0)

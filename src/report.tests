@@ -25,8 +25,8 @@ test "a share is rounded down" {
 }
 
 test "a range is rounded outward" {
-  expect share_range(Range { low: 0.79999, high: 0.80001 }) == "79.9-80.1%"
-  expect share_range(Range { low: 0.0, high: 1.0 }) == "0.0-100.0%"
+  expect share_range_text(Range { low: 0.79999, high: 0.80001 }) == "79.9-80.1%"
+  expect share_range_text(Range { low: 0.0, high: 1.0 }) == "0.0-100.0%"
 }
 
 test "an agent counts for the part of a period that they work" {
