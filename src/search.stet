@@ -3,7 +3,7 @@
 import ./clock
 import ./cover
 import ./floor { Roster }
-import ./plan { Plan, Scope, Shift }
+import ./plan { Plan, Shift }
 import ./tally { Tally }
 import ./trials { DaySet, Results, Trial, Trials }
 
@@ -208,21 +208,9 @@ spec fn Staffing.is_sound(self, plan: Plan, trials: Trials) -> Bool {
 
 fn Staffing.meets(self, plan: Plan) -> Bool { @results.meets(plan) }
 
-spec fn is_known(plan: Plan, roster: [Size], topic: Int) -> Bool {
-  any index, shift in plan.shifts {
-    index < roster.size and roster[index] > 0 and shift.topics.has(topic)
-  }
-}
-
-spec fn expects_calls(plan: Plan, topic: Int) -> Bool {
-  0 <= topic < plan.topics.size and any expected in plan.topics[topic].calls { expected > 0.0 }
-}
-
-spec fn keeps_topics(plan: Plan, roster: Roster, shift: Int) -> Bool {
-  cover.is_covered(plan, without_one(roster, shift), plan.shifts[shift])
-    and every topic in plan.shifts[shift].topics {
-      if expects_calls(plan, topic) { is_known(plan, without_one(roster, shift), topic) }
-    }
+spec fn topics_can_spare(plan: Plan, roster: Roster, shift: Int) -> Bool {
+  cover.knows_topics(plan, without_one(roster, shift), plan.shifts[shift])
+    and cover.covers_hours(plan, without_one(roster, shift), plan.shifts[shift])
 }
 
 spec fn holds_on_trial_days(plan: Plan, trials: Trials, roster: Roster, shift: Int) -> Bool {
@@ -240,7 +228,7 @@ spec fn holds_on_trial_days(plan: Plan, trials: Trials, roster: Roster, shift: I
 // Someone is on the shift, and their topics and both sets of days could do without them.
 spec fn is_spare(plan: Plan, trials: Trials, roster: Roster, shift: Int) -> Bool {
   roster[shift] > 0
-    and keeps_topics(plan, roster, shift)
+    and topics_can_spare(plan, roster, shift)
     and holds_on_trial_days(plan, trials, roster, shift)
     and trials.measure(plan, without_one(roster, shift)).meets(plan)
 }
@@ -250,18 +238,17 @@ spec fn has_no_spare(plan: Plan, trials: Trials, roster: Roster) -> Bool {
 }
 
 // Whatever was known by an agent who was taken off is still known, if it expects calls.
-spec fn Staffing.leaves_no_gap(self, plan: Plan) -> Bool {
+spec fn Staffing.keeps_topics_known(self, plan: Plan) -> Bool {
   every step in @taken_off {
-    0 <= step.shift < plan.shifts.size and every topic in plan.shifts[step.shift].topics {
-      if expects_calls(plan, topic) { is_known(plan, @roster, topic) }
-    }
+    0 <= step.shift < plan.shifts.size
+      and cover.knows_topics(plan, @roster, plan.shifts[step.shift])
   }
 }
 
 // Wherever a current or added agent would have been on duty for expected calls, someone still is.
-spec fn Staffing.keeps_cover(self, plan: Plan) -> Bool {
+spec fn Staffing.keeps_hours_covered(self, plan: Plan) -> Bool {
   every index, shift in plan.shifts {
-    if shift.current + steps_on(index, @added) > 0 { cover.is_covered(plan, @roster, shift) }
+    if shift.current + steps_on(index, @added) > 0 { cover.covers_hours(plan, @roster, shift) }
   }
 }
 
@@ -276,11 +263,11 @@ pub fn staff(plan: Plan, trials: Trials, on_step: fn([Step])) -> Staffing {
 
   // Taking agents off never ends in a failure, or with nobody for one of their topics.
   claim result.meets(plan) or result.taken_off.is_empty()
-  claim result.leaves_no_gap(plan)
+  claim result.keeps_topics_known(plan)
 
   // Nor does it leave a topic with nobody on duty at a moment when it expects calls and had
   // someone.
-  claim result.keeps_cover(plan)
+  claim result.keeps_hours_covered(plan)
 
   // A manager whose roster passes is never told to add an agent, or handed one that fails.
   claim if result.current_results.meets(plan) { result.added.is_empty() and result.meets(plan) }
@@ -362,7 +349,7 @@ fn add_shifts(
 fn take_off_spares(plan: Plan, trials: Trials, start: Staffing, on_step: fn([Step])) -> Staffing {
   proved require start.is_sound(plan, trials) and start.meets(plan) and start.taken_off.is_empty()
   claim result.is_sound(plan, trials) and result.added == start.added
-  claim result.meets(plan) and result.leaves_no_gap(plan) and result.keeps_cover(plan)
+  claim result.meets(plan) and result.keeps_topics_known(plan) and result.keeps_hours_covered(plan)
   claim has_no_spare(plan, trials, result.roster)
 
   var staffing = copy start
@@ -404,13 +391,13 @@ fn try_removals(plan: Plan, trials: Trials, roster: Roster) -> List<Candidate> {
   claim every candidate in result {
     0 <= candidate.shift < plan.shifts.size
       and roster[candidate.shift] > 0
-      and keeps_topics(plan, roster, candidate.shift)
+      and topics_can_spare(plan, roster, candidate.shift)
       and holds_on_trial_days(plan, trials, roster, candidate.shift)
   }
 
   claim every shift in 0..plan.shifts.size {
     if roster[shift] > 0
-        and keeps_topics(plan, roster, shift)
+        and topics_can_spare(plan, roster, shift)
         and holds_on_trial_days(plan, trials, roster, shift) {
       any candidate in result { candidate.shift == shift }
     }
@@ -421,8 +408,8 @@ fn try_removals(plan: Plan, trials: Trials, roster: Roster) -> List<Candidate> {
   for index, shift in plan.shifts {
     if roster[index] == 0 { continue }
     smaller = without_one(roster, index)
-    if shift.topics.any(topic => goes_unserved(plan, smaller, topic)) { continue }
-    if cover.has_gap(plan, smaller, shift) { continue }
+    if cover.leaves_topic_unknown(plan, smaller, shift) { continue }
+    if cover.leaves_hours_uncovered(plan, smaller, shift) { continue }
     trial = trial_of(plan, trials, smaller)
     if holds_up(plan, trial, before) {
       candidates.push(Candidate { shift: index, minutes: shift.minutes(), trial })
@@ -448,21 +435,4 @@ fn without_one(roster: Roster, shift: Int) -> Roster {
   var smaller = copy roster
   smaller[shift] -= 1
   smaller
-}
-
-// The topic expects calls, and nobody on the roster knows it.
-fn goes_unserved(plan: Plan, roster: Roster, topic: Int) -> Bool {
-  claim if not result {
-    not expects_calls(plan, topic) or is_known(plan, roster, topic)
-  }
-
-  claim if result {
-    expects_calls(plan, topic) and not is_known(plan, roster, topic)
-  }
-
-  for index, shift in plan.shifts {
-    if roster[index] > 0 and shift.topics.has(topic) { return false }
-  }
-
-  plan.expects_calls(Scope { topic })
 }
