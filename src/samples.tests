@@ -5,7 +5,9 @@ import ./clock { ClockTime, Hours }
 import ./day
 import ./floor { Agent, Ending, Pickup }
 import ./plan { Amount, Plan, Shift, Target, Topic }
+import ./ranking { Candidate }
 import ./tally { Tally }
+import ./trials { Trial }
 
 const opens = ClockTime { minute: 8 * 60 }
 
@@ -46,6 +48,20 @@ pub fn tally_of(prompt: Int, abandoned: Int, late: Int = 0, still_waiting: Int =
   for _ in 0..late { tally.count(call, answered_at(60_000), plan) }
   for _ in 0..still_waiting { tally.count(call, :still_waiting, plan) }
   tally
+}
+
+pub fn trial_with(prompt: Int, abandoned: Int, shortfall: Int = 0) -> Trial {
+  Trial { total: tally_of(prompt, abandoned), shortfall }
+}
+
+pub fn candidate(
+  index: Int,
+  minutes: Int,
+  prompt: Int,
+  abandoned: Int,
+  shortfall: Int = 0,
+) -> Candidate {
+  Candidate { shift: index, minutes, trial: trial_with(prompt, abandoned, shortfall) }
 }
 
 // Returns the share of calls that were answered promptly, from 0 to 1, or none if nobody called.
