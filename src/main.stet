@@ -6,7 +6,8 @@ import system
 import unix { Terminal }
 import ./plan
 import ./report
-import ./search { Step }
+import ./search
+import ./staffing { Step }
 import ./trials { DayCount, Trials }
 
 // Simulates a call center, and adds shifts until enough calls are answered promptly.

@@ -4,7 +4,7 @@ import unicode { Align }
 import ./clock
 import ./estimate { Range }
 import ./plan { Percent, Plan, Promise, Scope, Target }
-import ./search { Staffing, Step }
+import ./staffing { Staffing, Step }
 import ./tally { Tally }
 import ./trials { Results, Service, Trials }
 

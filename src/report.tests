@@ -1,6 +1,7 @@
 import random
 import ./plan { Amount, Shift, Topic }
 import ./samples { plan_of, prompt_share, shift, tally_of, topic, with_current }
+import ./search
 import ./trials { Results }
 
 fn morning(shifts: [Shift]) -> Plan {

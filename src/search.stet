@@ -2,10 +2,10 @@
 
 import ./cover
 import ./floor { Roster }
-import ./plan { Plan, Shift }
+import ./plan { Plan }
 import ./ranking { Candidate, aim_on, choose, gain, score }
-import ./tally { Tally }
-import ./trials { DaySet, Results, Trial, Trials }
+import ./staffing { Staffing, Step }
+import ./trials { DaySet, Trial, Trials }
 
 // Tries one more agent on each shift that has any left.
 fn try_shifts(plan: Plan, trials: Trials, day_set: DaySet, roster: Roster) -> List<Candidate> {
@@ -41,37 +41,6 @@ fn try_shifts(plan: Plan, trials: Trials, day_set: DaySet, roster: Roster) -> Li
   })
 }
 
-// A shift that gained or lost an agent, and the report days' total after that.
-pub data Step { shift: Int, total: Tally }
-
-pub data Staffing {
-  roster: Roster,
-  added: List<Step>,
-  taken_off: List<Step> = [],  // after all of those were added
-  results: Results,
-  current_results: Results,  // of the plan's current roster, before any of the steps
-}
-
-spec fn is_available(roster: [Size], shifts: [Shift]) -> Bool {
-  roster.size == shifts.size
-    and every index in 0..shifts.size { roster[index] <= shifts[index].available }
-}
-
-spec fn steps_on(shift: Int, steps: [Step]) -> Int { steps.count(step => step.shift == shift) }
-
-// The roster is one that could be worked, and it's the current one changed by just the steps. Each
-// of the two has its own results.
-spec fn Staffing.is_sound(self, plan: Plan, trials: Trials) -> Bool {
-  is_available(@roster, plan.shifts)
-    and every shift, agents in @roster {
-      agents == plan.shifts[shift].current + steps_on(shift, @added) - steps_on(shift, @taken_off)
-    }
-    and identical(@results, trials.measure(plan, @roster))
-    and identical(@current_results, trials.measure(plan, plan.current_roster()))
-}
-
-fn Staffing.meets(self, plan: Plan) -> Bool { @results.meets(plan) }
-
 spec fn topics_can_spare(plan: Plan, roster: Roster, shift: Int) -> Bool {
   cover.knows_topics(plan, without_one(roster, shift), plan.shifts[shift])
     and cover.covers_hours(plan, without_one(roster, shift), plan.shifts[shift])
@@ -99,21 +68,6 @@ spec fn is_spare(plan: Plan, trials: Trials, roster: Roster, shift: Int) -> Bool
 
 spec fn has_no_spare(plan: Plan, trials: Trials, roster: Roster) -> Bool {
   every shift in 0..plan.shifts.size { not is_spare(plan, trials, roster, shift) }
-}
-
-// Whatever was known by an agent who was taken off is still known, if it expects calls.
-spec fn Staffing.keeps_topics_known(self, plan: Plan) -> Bool {
-  every step in @taken_off {
-    0 <= step.shift < plan.shifts.size
-      and cover.knows_topics(plan, @roster, plan.shifts[step.shift])
-  }
-}
-
-// Wherever a current or added agent would have been on duty for expected calls, someone still is.
-spec fn Staffing.keeps_hours_covered(self, plan: Plan) -> Bool {
-  every index, shift in plan.shifts {
-    if shift.current + steps_on(index, @added) > 0 { cover.covers_hours(plan, @roster, shift) }
-  }
 }
 
 // Adds shifts to the current roster until it passes, and then takes off spare agents. If it doesn't
@@ -145,19 +99,13 @@ pub fn staff(plan: Plan, trials: Trials, on_step: fn([Step])) -> Staffing {
     day_set == :trial and identical(result, chosen)
   } except [on_step]
 
-  staffing = add_shifts(plan, trials, :trial, current_staffing(plan, trials), on_step)
+  staffing = add_shifts(plan, trials, :trial, Staffing.current(plan, trials), on_step)
   if staffing.meets(plan) { return take_off_spares(plan, trials, staffing, on_step) }
 
   // The trial days may have nothing left to gain while the report days, which give the verdict,
   // still do. Shifts that are chosen on those flatter the report, so they're only kept for a pass.
   topped_up = add_shifts(plan, trials, :report, staffing, on_step)
   if topped_up.meets(plan) { take_off_spares(plan, trials, topped_up, on_step) } else { staffing }
-}
-
-fn current_staffing(plan: Plan, trials: Trials) -> Staffing {
-  roster = plan.current_roster()
-  results = trials.measure(plan, roster)
-  Staffing { roster, added: [], results, current_results: results }
 }
 
 // Adds the shift that does best on one set of days, until the roster passes. If none helps before

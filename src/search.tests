@@ -1,6 +1,7 @@
 import random
-import ./plan { Amount, CallBack, Percent, Promise, Target, Topic }
+import ./plan { Amount, CallBack, Percent, Promise, Shift, Target, Topic }
 import ./samples { candidate, plan_of, prompt_share, shift, topic, with_current }
+import ./tally { Tally }
 
 fn staffed(plan: Plan, seed: Int = 1) -> Staffing {
   staff(plan, Trials { seed, days: 10 }, _ => {})
@@ -161,7 +162,7 @@ fn staffing_of(plan: Plan, trials: Trials, roster: Roster) -> Staffing {
     added.grow_by(agents, Step { shift: index, total: results.whole_day.total })
   }
 
-  Staffing { ..current_staffing(plan, trials), roster, added, results }
+  Staffing { ..Staffing.current(plan, trials), roster, added, results }
 }
 
 fn trimmed(plan: Plan, trials: Trials, roster: Roster) -> Staffing {
