@@ -1,7 +1,7 @@
 // The two rules that keep a topic's last agent. Without an agent, each of their topics that expects
 // calls must still be known by someone, and must have someone on duty during their hours.
 //
-// Neither rule implies the other: an agent's hours may miss all of their topic's calls.
+// The second rule alone wouldn't do, since an agent's hours may miss all of their topic's calls.
 
 import ./clock { Span }
 import ./floor { is_on_duty }

@@ -1,74 +1,11 @@
 // Adds one agent's shift at a time to the current roster, and then takes off any spare agents.
 
-import ./cover
 import ./floor { Roster }
 import ./plan { Plan }
-import ./ranking { Candidate, aim_on, choose, gain, score }
+import ./ranking { Candidate, aim_on, choose, gain }
+import ./spares { has_no_spare, take_off_spares }
 import ./staffing { Staffing, Step }
-import ./trials { DaySet, Trial, Trials }
-
-// Tries one more agent on each shift that has any left.
-fn try_shifts(plan: Plan, trials: Trials, day_set: DaySet, roster: Roster) -> List<Candidate> {
-  claim every candidate in result {
-    0 <= candidate.shift < plan.shifts.size
-      and roster[candidate.shift] < plan.shifts[candidate.shift].available
-  }
-
-  claim every index, shift in plan.shifts {
-    if roster[index] < shift.available { result.map(candidate => candidate.shift).has(index) }
-  }
-
-  var open = List<Int>(), rosters = List<Roster>()
-  for index, shift in plan.shifts {
-    invariant every at in open {
-      0 <= at < index and at < roster.size and roster[at] < plan.shifts[at].available
-    }
-
-    invariant every earlier in 0..index {
-      if roster[earlier] < plan.shifts[earlier].available { open.has(earlier) }
-    }
-
-    if roster[index] >= shift.available { continue }
-    var larger = copy roster
-    larger[index] += 1
-    open.push(index)
-    rosters.push(larger)
-  }
-
-  tried = trials.compare(plan, rosters, day_set)
-  List.filled_by(open.size, at => {
-    Candidate { shift: open[at], minutes: plan.shifts[open[at]].minutes(), trial: tried[at] }
-  })
-}
-
-spec fn topics_can_spare(plan: Plan, roster: Roster, shift: Int) -> Bool {
-  cover.knows_topics(plan, without_one(roster, shift), plan.shifts[shift])
-    and cover.covers_hours(plan, without_one(roster, shift), plan.shifts[shift])
-}
-
-spec fn holds_on_trial_days(plan: Plan, trials: Trials, roster: Roster, shift: Int) -> Bool {
-  with_them = trial_of(plan, trials, roster)
-  without_them = trial_of(plan, trials, without_one(roster, shift))
-  if plan.promises.is_empty() {
-    without_them.total.meets(plan.target)
-      or without_them.total.prompt * with_them.total.calls
-        >= with_them.total.prompt * without_them.total.calls
-  } else {
-    without_them.shortfall <= with_them.shortfall
-  }
-}
-
-// Someone is on the shift, and their topics and both sets of days could do without them.
-spec fn is_spare(plan: Plan, trials: Trials, roster: Roster, shift: Int) -> Bool {
-  roster[shift] > 0
-    and topics_can_spare(plan, roster, shift)
-    and holds_on_trial_days(plan, trials, roster, shift)
-    and trials.measure(plan, without_one(roster, shift)).meets(plan)
-}
-
-spec fn has_no_spare(plan: Plan, trials: Trials, roster: Roster) -> Bool {
-  every shift in 0..plan.shifts.size { not is_spare(plan, trials, roster, shift) }
-}
+import ./trials { DaySet, Trials }
 
 // Adds shifts to the current roster until it passes, and then takes off spare agents. If it doesn't
 // pass, returns the first roster that did best on the trial days. `on_step` is given the steps so
@@ -145,6 +82,8 @@ fn add_shifts(
   var staffing = copy start, trial = trials.compare(plan, [start.roster], day_set)[0]
   var best = copy start, best_trial = trial
   while not staffing.meets(plan) {
+    invariant staffing.is_sound(plan, trials) and best.is_sound(plan, trials)
+
     chosen = choose(try_shifts(plan, trials, day_set, staffing.roster), trial, aim) else return best
     trial = chosen.trial
     staffing.roster[chosen.shift] += 1
@@ -157,94 +96,36 @@ fn add_shifts(
   staffing
 }
 
-// Takes spare agents off a passing roster, and judges the rest afresh after each one goes.
-fn take_off_spares(plan: Plan, trials: Trials, start: Staffing, on_step: fn([Step])) -> Staffing {
-  proved require start.is_sound(plan, trials) and start.meets(plan) and start.taken_off.is_empty()
-  claim result.is_sound(plan, trials) and result.added == start.added
-  claim result.meets(plan) and result.keeps_topics_known(plan) and result.keeps_hours_covered(plan)
-  claim has_no_spare(plan, trials, result.roster)
-
-  var staffing = copy start
-  while first_spare(plan, trials, staffing.roster) is some(chosen) {
-    staffing.roster = without_one(staffing.roster, chosen.shift)
-    staffing.results = trials.measure(plan, staffing.roster)
-    staffing.taken_off.push(Step { shift: chosen.shift, total: staffing.results.whole_day.total })
-    on_step(copy staffing.added + copy staffing.taken_off)
-  }
-
-  staffing
-}
-
-// Returns the spare agent who goes first. The report days are only played until one is found.
-fn first_spare(plan: Plan, trials: Trials, roster: Roster) -> Candidate? {
-  claim if result is none { has_no_spare(plan, trials, roster) }
-  claim if result is some(first) {
-    0 <= first.shift < plan.shifts.size and is_spare(plan, trials, roster, first.shift)
-  }
-
-  for candidate in try_removals(plan, trials, roster).sorted_by(leaving_order) {
-    smaller = without_one(roster, candidate.shift)
-    if trials.measure(plan, smaller).meets(plan) { return candidate }
-  }
-
-  none
-}
-
-// The longest hours go first. Ties go to the better share, then to less waiting, and then to the
-// shift that's listed last.
-fn leaving_order(candidate: Candidate) -> (Int, i128, Int, Int) {
-  total = candidate.trial.total
-  (-candidate.minutes, -score(total), total.waited_ms, -candidate.shift)
-}
-
-// Tries one agent fewer on each shift, and lists those whom their topics and the trial days can do
-// without. A pass on the report days alone could be luck.
-fn try_removals(plan: Plan, trials: Trials, roster: Roster) -> List<Candidate> {
+// Tries one more agent on each shift that has any left.
+fn try_shifts(plan: Plan, trials: Trials, day_set: DaySet, roster: Roster) -> List<Candidate> {
   claim every candidate in result {
     0 <= candidate.shift < plan.shifts.size
-      and roster[candidate.shift] > 0
-      and topics_can_spare(plan, roster, candidate.shift)
-      and holds_on_trial_days(plan, trials, roster, candidate.shift)
+      and roster[candidate.shift] < plan.shifts[candidate.shift].available
   }
 
-  claim every shift in 0..plan.shifts.size {
-    if roster[shift] > 0
-        and topics_can_spare(plan, roster, shift)
-        and holds_on_trial_days(plan, trials, roster, shift) {
-      any candidate in result { candidate.shift == shift }
-    }
+  claim every index, shift in plan.shifts {
+    if roster[index] < shift.available { result.map(candidate => candidate.shift).has(index) }
   }
 
-  before = trial_of(plan, trials, roster)
-  var candidates = List<Candidate>()
+  var open = List<Int>(), rosters = List<Roster>()
   for index, shift in plan.shifts {
-    if roster[index] == 0 { continue }
-    smaller = without_one(roster, index)
-    if cover.leaves_topic_unknown(plan, smaller, shift) { continue }
-    if cover.leaves_hours_uncovered(plan, smaller, shift) { continue }
-    trial = trial_of(plan, trials, smaller)
-    if holds_up(plan, trial, before) {
-      candidates.push(Candidate { shift: index, minutes: shift.minutes(), trial })
+    invariant every at in open {
+      0 <= at < index and at < roster.size and roster[at] < plan.shifts[at].available
     }
+
+    invariant every earlier in 0..index {
+      if roster[earlier] < plan.shifts[earlier].available { open.has(earlier) }
+    }
+
+    if roster[index] >= shift.available { continue }
+    var larger = copy roster
+    larger[index] += 1
+    open.push(index)
+    rosters.push(larger)
   }
 
-  candidates
-}
-
-fn holds_up(plan: Plan, trial: Trial, before: Trial) -> Bool {
-  if not plan.promises.is_empty() { return trial.shortfall <= before.shortfall }
-  trial.total.meets(plan.target) or not trial.total.has_lower_share(before.total)
-}
-
-fn trial_of(plan: Plan, trials: Trials, roster: Roster) -> Trial {
-  trials.compare(plan, [roster], :trial)[0]
-}
-
-fn without_one(roster: Roster, shift: Int) -> Roster {
-  claim result.size == roster.size
-    and every index, agents in result { agents == roster[index] - Int(index == shift) }
-
-  var smaller = copy roster
-  smaller[shift] -= 1
-  smaller
+  tried = trials.compare(plan, rosters, day_set)
+  List.filled_by(open.size, at => {
+    Candidate { shift: open[at], minutes: plan.shifts[open[at]].minutes(), trial: tried[at] }
+  })
 }
