@@ -40,12 +40,16 @@ pub data Promise {
 }
 
 // A promise is judged in parts: one for each half hour if those are separate, and else just one.
-pub fn Promise.parts(self, plan: Plan) -> List<Scope> {
-  if not @each_half_hour { return [Scope { topic: @topic }] }
-  List.filled_by(plan.periods, period => Scope { topic: @topic, period })
+// They go by position and aren't listed, since each day of each trial has to count them.
+pub fn Promise.part_count(self, plan: Plan) -> Int {
+  if @each_half_hour { plan.periods } else { 1 }
 }
 
-// Returns the position, among those parts, of the one that covers this time.
+pub fn Promise.scope_of(self, part: Int) -> Scope {
+  Scope { topic: @topic, period: if @each_half_hour { part } else { none } }
+}
+
+// Returns the part that covers a call which arrives at this time.
 pub fn Promise.part_at(self, time: Int) -> Int {
   if @each_half_hour { time / clock.ms_per_period } else { 0 }
 }
@@ -130,24 +134,22 @@ pub fn Plan.period_start(self, period: Int) -> ClockTime {
   @opens.plus_minutes(period * clock.minutes_per_period)
 }
 
-fn Plan.topics_in(self, scope: Scope) -> [Topic] {
-  if scope.topic is some(only) { @topics[only..only + 1] } else { @topics }
+// Returns one topic, or else them all.
+fn Plan.topics_for(self, topic: Int?) -> [Topic] {
+  if topic is some(only) { @topics[only..only + 1] } else { @topics }
 }
 
-// Returns the scope's first half hour, and the one after its last.
-fn Plan.periods_in(self, scope: Scope) -> (Int, Int) {
-  if scope.period is some(only) { (only, only + 1) } else { (0, @periods) }
-}
-
-// Returns the calls that are expected in each of the scope's half hours.
-pub fn Plan.expected_calls(self, scope: Scope) -> List<F64> {
-  (first, end) = @periods_in(scope)
-  List.filled_by(end - first, at => @topics_in(scope).sum(topic => F64(topic.calls[first + at])))
+// Returns the calls that are expected in each half hour, on one topic or else on them all.
+pub fn Plan.expected_calls(self, topic: Int?) -> List<F64> {
+  topics = @topics_for(topic)
+  List.filled_by(@periods, period => topics.sum(each_topic => F64(each_topic.calls[period])))
 }
 
 pub fn Plan.expects_calls(self, scope: Scope) -> Bool {
-  (first, end) = @periods_in(scope)
-  @topics_in(scope).any(topic => topic.calls[first..end].any(calls => calls > 0.0))
+  @topics_for(scope.topic).any(topic => match scope.period {
+    some(only) => topic.calls[only] > 0.0
+    none => topic.calls.any(calls => calls > 0.0)
+  })
 }
 
 // Returns the number of agents who work each shift now.

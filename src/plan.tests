@@ -195,12 +195,10 @@ test "the limit is named for a huge number, even one that overflows a sum or isn
   expect complaint(`"available": 3`, "\"available\": 3, \"current\": {count}") == too_many(0)
 }
 
-test "a scope expects the calls of just its topics and half hours" {
+test "calls are expected on one topic or them all, in one half hour or the whole day" {
   plan = parse(sample)
-  expect plan.expected_calls(Scope {}) == [10.0, 6.5]
-  expect plan.expected_calls(Scope { topic: 1 }) == [0.0, 4.0]
-  expect plan.expected_calls(Scope { period: 1 }) == [6.5]
-  expect plan.expected_calls(Scope { topic: 0, period: 1 }) == [2.5]
+  expect plan.expected_calls(none) == [10.0, 6.5]
+  expect plan.expected_calls(1) == [0.0, 4.0]
   expect plan.expects_calls(Scope { topic: 1 }) and plan.expects_calls(Scope { period: 0 })
   expect not plan.expects_calls(Scope { topic: 1, period: 0 })
 }

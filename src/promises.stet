@@ -14,7 +14,7 @@ pub fn PromiseTallies.new(plan: Plan) -> PromiseTallies {
       and every tally in parts { tally.calls == 0 }
   }
 
-  by_promise = plan.promises.map(promise => List.filled(promise.parts(plan).size, Tally.new()))
+  by_promise = plan.promises.map(promise => List.filled(promise.part_count(plan), Tally.new()))
   PromiseTallies { by_promise }
 }
 

@@ -94,11 +94,11 @@ fn promise_table(plan: Plan, by_promise: [List<Service>]) -> Text {
   if plan.promises.is_empty() { return "" }
   var rows: List<Row> = [["Promise", "Period", "Promised", "Reached", "95% range"]]
   for index, promise in plan.promises {
-    (scopes, services) = (promise.parts(plan), by_promise[index])
+    services = by_promise[index]
     shown = parts_to_show(plan, promise, services)
     if shown.is_empty() { rows.push(promise_row(promise, "All day", Service {}, none)) }
     for ShownPart { part, mark } in shown {
-      period = scopes[part].period.map(only => "{plan.period_start(only)}") else "All day"
+      period = promise.scope_of(part).period.map(only => "{plan.period_start(only)}") else "All day"
       rows.push(promise_row(promise, period, services[part], mark))
     }
   }
@@ -126,7 +126,7 @@ fn parts_to_show(plan: Plan, promise: Promise, services: [Service]) -> List<Show
       == (service.total.calls == 0 and is_expected(plan, promise, part))
   }
 
-  (scopes, lowest) = (promise.parts(plan), lowest_part(services))
+  lowest = lowest_part(services)
   var shown = List<ShownPart>()
   for part, service in services {
     invariant every earlier in shown {
@@ -136,7 +136,7 @@ fn parts_to_show(plan: Plan, promise: Promise, services: [Service]) -> List<Show
         }
     }
 
-    mark = mark_of(plan, promise, scopes[part], service)
+    mark = mark_of(plan, promise, promise.scope_of(part), service)
     if mark == :missed or mark == :untested or lowest == part {
       shown.push(ShownPart { part, mark })
     }

@@ -80,12 +80,13 @@ pub data Service {
 
 // Starts on the calls in a scope, with no days played.
 fn Service.new(plan: Plan, scope: Scope) -> Service {
-  expected = plan.expected_calls(scope)
+  // A half hour is its own busiest.
+  if scope.period is not none { return Service {} }
+  expected = plan.expected_calls(scope.topic)
   var busiest = 0.0
   for calls in expected { busiest = max(busiest, calls) }
 
-  // A topic that expects no calls gets none. A half hour may get call-backs, but is its own
-  // busiest.
+  // A topic that expects no calls gets none, and so has no range.
   if busiest == 0.0 { return Service {} }
 
   // Dividing each one keeps an even day's count exact.
@@ -203,7 +204,8 @@ pub fn Trials.measure(self, plan: Plan, roster: [Size]) -> Results {
     by_period: List.filled_by(plan.periods, period => Service.new(plan, Scope { period })),
     by_topic: List.filled_by(plan.topics.size, topic => Service.new(plan, Scope { topic })),
     by_promise: plan.promises.map(promise => {
-      promise.parts(plan).map(scope => Service.new(plan, scope))
+      // Its parts all start out alike, and copying the first is faster than making each.
+      List.filled(promise.part_count(plan), Service.new(plan, promise.scope_of(0)))
     }),
   }
 
