@@ -1,12 +1,12 @@
 #!/bin/sh
-# Runs the built program on the example plan.
+# Runs the built program on the example plans, as README.md shows them.
 set -eu
 
 plan="$(dirname "$0")/../examples/weekday.json"
 cp "$plan" plan.json
 
 "$PROGRAM" plan.json > report
-grep -q '^PASSING' report
+grep -q '^PASSING: 81\.27% ' report
 [ "$(grep -c '^[0-9][0-9]:[03]0 ' report)" = 20 ]
 
 # The report is the same on one core as on many.
@@ -14,7 +14,7 @@ if command -v taskset > /dev/null && taskset -c 0 true 2> /dev/null; then
   taskset -c 0 "$PROGRAM" - < plan.json | cmp - report
 fi
 
-# The example with promises, as README.md shows it.
+# The example with promises.
 cp "$(dirname "$0")/../examples/promises.json" promises.json
 "$PROGRAM" promises.json > report
 grep -q '^PASSING: 82.70% .* Promises kept: 2 of 2\.$' report
